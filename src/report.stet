@@ -1,0 +1,60 @@
+// What a station sends. Each datagram is one line of text, with or without a line ending:
+//
+//     OBS EGLL 2027-01-07T07:50:00Z wind=240/12 temp=7.5
+//     COR EGLL 2027-01-07T07:50:00Z wind=240/12 temp=5.7
+import time
+
+pub const max_datagram_size = 4096
+const max_station_size = 64
+
+pub type Kind = original | correction
+
+// One station at one time. A correction has the same one as the report that it corrects.
+pub data Observation { time: Moment, station: Text }
+
+pub data Report {
+  kind: Kind,
+  observation: Observation,
+  content: Str,
+  line: Str,  // all that the station sent, without its line ending
+}
+
+pub type Malformed = too_long | not_text | bad_kind | bad_station | bad_time | no_content
+
+pub fn parse(datagram: [u8]) -> Report fails Malformed {
+  if datagram.size > max_datagram_size { fail :too_long }
+  line = without_line_ending(datagram).utf8() else fail :not_text
+
+  // A line break would let one report pass for two in the pipeline.
+  if line.chars.any(c => c.is_unsafe_to_print()) { fail :not_text }
+
+  (kind_word, after_kind) = first_word(line)
+  (station, after_station) = first_word(after_kind)
+  (time_word, content) = first_word(after_station)
+  kind = parse_kind(kind_word) else fail :bad_kind
+  if not is_station(station) { fail :bad_station }
+  observed_at = time.parse(time_word) else fail :bad_time
+  if content.is_blank() { fail :no_content }
+  Report { kind, observation: Observation { time: observed_at, station }, content, line }
+}
+
+fn without_line_ending(datagram: [u8]) -> [u8] {
+  datagram.strip_suffix("\r\n") else datagram.strip_suffix("\n") else datagram
+}
+
+// Splits the text at its first space. If it has none, the rest is empty.
+fn first_word(text: Str) -> (Str, Str) {
+  (word, rest) = text.cut(' ')
+  (word, rest else "")
+}
+
+table parse_kind(word: Str) -> Kind? {
+  "OBS" => :original
+  "COR" => :correction
+  else  => none
+}
+
+fn is_station(word: Str) -> Bool {
+  1 <= word.size <= max_station_size
+    and word.bytes.all(b => b.is_letter() or b.is_digit() or b is '-' | '_' | '.')
+}
