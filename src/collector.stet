@@ -1,23 +1,33 @@
 // Decides what becomes of each datagram, and counts and logs it.
 import logging
+import ./pipeline
 import ./report
 
 // This much of a malformed datagram is logged.
 const excerpt_size = 80
 
-pub data Totals { reports: Int = 0, malformed: Int = 0 }
+pub data Totals { forwarded: Int = 0, malformed: Int = 0, dropped: Int = 0 }
 
 pub type Collector { pub readonly totals: Totals }
 
 pub fn Collector.new() -> Collector { Collector { totals: Totals {} } }
 
 pub fn Collector.receive(edit self, datagram: [u8], sender: Str) {
-  _ = report.parse(datagram) catch reason {
+  received = report.parse(datagram) catch reason {
     @totals.malformed += 1
     return log_malformed(datagram, sender, reason, @totals.malformed)
   }
 
-  @totals.reports += 1
+  if not pipeline.forward(received.line) {
+    @totals.dropped += 1
+    return log_report(:error, "dropped a report, as the backlog is full", received, sender)
+  }
+
+  @totals.forwarded += 1
+}
+
+fn log_report(level: logging.Level, message: LogLine, received: report.Report, sender: Str) {
+  logging.log(level, message, fields: [("from", "{sender}"), ("report", "{received.line}")])
 }
 
 fn log_malformed(datagram: [u8], sender: Str, reason: report.Malformed, count: Int) {
@@ -31,5 +41,9 @@ fn log_malformed(datagram: [u8], sender: Str, reason: report.Malformed, count: I
 }
 
 pub fn Totals.log(self) {
-  logging.log(:info, "totals", numbers: [("reports", @reports), ("malformed", @malformed)])
+  logging.log(:info, "totals", numbers: [
+    ("forwarded", @forwarded),
+    ("malformed", @malformed),
+    ("dropped", @dropped),
+  ])
 }

@@ -1,20 +1,30 @@
-// collector --listen HOST:PORT
+// collector --listen HOST:PORT --forward HOST:PORT [--backlog REPORTS]
 //
-// Receives weather reports over UDP. It never replies, since a sender's address can be forged.
+// Receives weather reports over UDP, and forwards them over TCP. It never replies to a station,
+// since a sender's address can be forged.
 
 import cli
 import logging
 import net
 import serving
+import settings
 import tasks
 import ./collector { Collector }
+import ./pipeline { Backlog }
 
 // No datagram is larger. With a smaller limit, a long one would be dropped before it was counted.
 const max_udp_size = 65_536
 
-// Receives weather reports over UDP.
+// How long the backlog has to reach the pipeline, once the collector has stopped receiving.
+const shutdown_timeout = 4s
+
+type BacklogSize = Size where it >= 1
+
+// Receives weather reports over UDP, and forwards them over TCP.
 data Options is cli.Cli {
-  listen: net.Address,  // where stations send their reports
+  listen: net.Address,             // where stations send their reports
+  forward: settings.Peer,          // where the ingest pipeline listens
+  backlog: BacklogSize = 100_000,  // how many reports may wait for the pipeline
 }
 
 // Returns true if it was canceled, and false if the socket failed.
@@ -32,6 +42,19 @@ fn receive_datagrams(socket: net.Socket, edit collector: Collector) -> Bool {
   }
 }
 
+// Receives until it's told to stop, and then gives the backlog time to empty. Returns false if the
+// socket failed instead.
+fn collect(socket: net.Socket, edit collector: Collector) -> Bool {
+  was_told_to_stop = tasks.cancel_when(
+    () => receive_datagrams(socket, edit collector),
+    () => { _ = Signal.wait_for_term() },
+  )
+  if not was_told_to_stop { logging.error("the socket failed") }
+  pipeline.close_backlog()
+  _ = tasks.sleep(shutdown_timeout)  // This is canceled as soon as the backlog has been delivered.
+  was_told_to_stop
+}
+
 // The exit code is 2 for a bad option, and 1 for any other failure.
 fn main() -> u8 {
   options = cli.read<Options>("collector")
@@ -41,11 +64,14 @@ fn main() -> u8 {
   Console.line("listening on {options.listen.line_with_port(port)}")
 
   var collector = Collector.new()
-  was_told_to_stop = tasks.cancel_when(
-    () => receive_datagrams(socket, edit collector),
-    () => { _ = Signal.wait_for_term() },
-  )
-  if not was_told_to_stop { logging.error("the socket failed") }
-  collector.totals.log()
-  if was_told_to_stop { 0 } else { 1 }
+  with Backlog = pipeline.new_backlog(options.backlog) {
+    (was_told_to_stop, unsent) =
+      tasks.race(() => collect(socket, edit collector), () => pipeline.deliver(options.forward))
+    collector.totals.log()
+    if unsent > 0 {
+      logging.log(:error, "reports were left unsent", numbers: [("count", unsent)])
+    }
+
+    if was_told_to_stop and unsent == 0 { 0 } else { 1 }
+  }
 }

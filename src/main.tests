@@ -1,13 +1,23 @@
 // These tests run the real main on a simulated network and clock. Its date is 2027-03-01, just
 // after 09:00 UTC.
-import server/scenarios { checkpoint, send_sigterm, udp_connect_to, write_bytes }
+import server/scenarios { checkpoint, listen_at, send_sigterm, udp_connect_to, wait, write_bytes }
 
 with scenarios
 
 const heathrow = "OBS EGLL 2027-03-01T08:50:00Z temp=7.5"
+const gatwick = "OBS EGKK 2027-03-01T08:50:00Z temp=7.5"
 
-fn with_collector(scene: fn()) {
-  scenarios.run(main, settings: ["--listen", "127.0.0.1:8090"], scene)
+// The pipeline is down until the scene calls `start_pipeline`.
+fn with_collector(options: [Str] = [], scene: fn()) {
+  addresses: List<Str> = ["--listen", "127.0.0.1:8090", "--forward", "127.0.0.1:9000"]
+  scenarios.run(main, settings: addresses + options, scene)
+}
+
+fn start_pipeline() { listen_at("pipeline", 9000) }
+
+// Returns the lines that have reached the pipeline since the last call.
+fn forwarded() -> List<Text> {
+  write_bytes("pipeline", "", 3s).bytes().utf8_lossy().lines().map(line => copy line)
 }
 
 // Sends one datagram from the named station, which never gets a reply.
@@ -16,17 +26,62 @@ fn send(station: Str, datagram: [u8]) {
   expect write_bytes(station, datagram, 10ms).end is :gave_up
 }
 
-test "malformed datagrams are counted and logged" {
+test "malformed datagrams are counted and logged, and not forwarded" {
   with_collector(() => {
+    start_pipeline()
     since = checkpoint()
     send("a", "hello\nthere")
     send("a", heathrow)
     send("a", heathrow.pad_end(60_000, 'x'))
     expect since.was_logged(`reason="not_text" begins="hello\x0athere" bytes=11 count=1`)
     expect since.was_logged("bytes=60000 count=2")
+    expect forwarded() == [heathrow]
 
     send_sigterm()
-    expect since.was_logged("totals reports=1 malformed=2")
+    expect since.was_logged("totals forwarded=1 malformed=2")
     expect since.exit_codes() == [0]
+  })
+}
+
+test "reports wait for the pipeline, as far as the backlog has room" {
+  with_collector(["--backlog", "1"], () => {
+    since = checkpoint()
+    send("a", heathrow)  // This one is being sent, so it has left the backlog.
+    send("b", "{gatwick}\r\n")
+    send("c", "OBS EGSS 2027-03-01T08:50:00Z temp=6")
+    expect since.was_logged("the pipeline is unreachable")
+    expect since.was_logged("the backlog is full")
+
+    start_pipeline()
+    expect forwarded() == [heathrow, gatwick]
+  })
+}
+
+test "a shutdown delivers the backlog" {
+  with_collector(() => {
+    since = checkpoint()
+    send("a", heathrow)
+    send("b", gatwick)
+    (_, lines) = tasks.all(
+      () => send_sigterm(),
+      () => {
+        wait(1s)
+        start_pipeline()
+        forwarded()
+      },
+    )
+    expect lines == [heathrow, gatwick]
+    expect since.exit_codes() == [0]
+  })
+}
+
+test "a shutdown that can't deliver the backlog says so, and fails" {
+  with_collector(() => {
+    send("a", heathrow)
+    send("b", gatwick)
+    since = checkpoint()
+    send_sigterm()
+    expect since.was_logged("reports were left unsent count=2")
+    expect since.exit_codes() == [1] and checkpoint().at - since.at < 5000
   })
 }

@@ -1,0 +1,93 @@
+// Forwards reports to the ingest pipeline, in order, as lines on one TCP connection. They wait in a
+// backlog, so that the stations are still heard while the pipeline is slow or down.
+import backoff
+import error
+import logging
+import net
+import queue
+import settings
+import tasks
+
+const max_retry_delay = 2s
+
+pub shared port Backlog = queue.Queue<Text> { handle }
+
+pub fn new_backlog(capacity: Size) -> queue.Queue<Text> { queue.Queue<Text>.new(capacity) }
+
+fn backlog(take request: queue.Request<Text>) -> queue.Response<Text> { Backlog.handle(request) }
+
+// Queues a line for the pipeline, without waiting. Returns false if the backlog is full.
+pub fn forward(line: Str) -> Bool { queue.try_put(backlog, "{line}\n") }
+
+// Lets `deliver` return once it has emptied the backlog.
+pub fn close_backlog() { queue.close(backlog) }
+
+// Sends the backlog's lines until it's closed and empty, or the task is canceled. Returns how many
+// lines weren't sent.
+pub fn deliver(peer: settings.Peer) -> Int {
+  var connection: net.Conn? = none
+  while queue.pop(backlog) is :ok(line) {
+    if not send_with_retries(edit connection, peer, line) { return 1 + queue.drain(backlog).size }
+  }
+
+  if connection is some(open) { hang_up(open) }
+  queue.drain(backlog).size
+}
+
+// Returns false if it was canceled first.
+fn send_with_retries(edit connection: net.Conn?, peer: settings.Peer, line: Str) -> Bool {
+  var retries = backoff.Backoff.new(max_attempts: Int.max_value(), max_delay: max_retry_delay)
+  var has_failed = false
+  loop {
+    send(edit connection, peer, line) catch e {
+      connection = none
+      if tasks.is_canceled() { return false }
+      if not has_failed {
+        logging.warn("the pipeline is unreachable", [("error", "{e}")])
+      }
+
+      has_failed = true
+      if not retries.wait() { return false }
+      continue
+    }
+
+    if has_failed { logging.info("the pipeline is reachable again") }
+    return true
+  }
+}
+
+// If this fails, the line's ending wasn't sent, so sending the line again doesn't repeat it.
+fn send(edit connection: net.Conn?, peer: settings.Peer, line: Str) {
+  // A write to a connection that the pipeline has closed would succeed, and the line would be lost.
+  if connection is some(open) and has_ended(open) { connection = none }
+  if connection is none { connection = net.connect(peer.host, peer.port) }
+  open = connection else panic("it has just connected")
+
+  // A slow pipeline gets as long as it needs. On a second connection, a correction could overtake
+  // its original.
+  (_, sent_size) = net.write_counted(open, line, forever)
+  if sent_size < line.size { fail error.other("the connection broke") }
+}
+
+// Discards whatever the pipeline has sent, to see whether the end of its stream follows.
+fn has_ended(connection: net.Conn) -> Bool {
+  while not net.read_would_block(connection) {
+    if not discard_input(connection) { return true }
+  }
+
+  false
+}
+
+// Closing with unread input would reset the connection, and the pipeline could lose the last lines.
+fn hang_up(connection: net.Conn) {
+  Net.shutdown(connection)
+  tasks.limit_waits(1s, () => {
+    while discard_input(connection) {}
+  })
+}
+
+// Waits for input, and returns false if no more will come.
+fn discard_input(connection: net.Conn) -> Bool {
+  var input = List<u8>()
+  Net.read(connection, edit input, 65_536) is :ok(_)
+}

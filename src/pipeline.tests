@@ -1,0 +1,86 @@
+// In these tests, test_peers plays a pipeline that misbehaves.
+import fake_net
+import test_peers { PeerEvent, Server, Step, with_peers }
+
+with fake_net, Backlog = new_backlog(1000)
+
+// Forwards a line each second. Returns the whole lines that the pipeline read, on all of its
+// connections. `react` is the pipeline's script, which is also told whether the event ended a line.
+fn lines_received(
+  lines: [Text],
+  server: Server,
+  react: fn(PeerEvent, Bool) -> List<Step>,
+) -> List<Text> {
+  peer = settings.parse_peer("127.0.0.1:9000") else panic("that's an address")
+  var received = List<Text>()
+  outcome = with_peers(
+    1h,
+    [server],
+    [],
+    (event, input) => {
+      ends_line = input.has('\n')
+      while test_peers.read_line(edit input) is some(line) { received.push(line.utf8_lossy()) }
+      react(event, ends_line)
+    },
+    () => tasks.all(() => forward_slowly(lines), () => deliver(peer)).1,
+  )
+  expect outcome.result == 0
+  expect outcome.unfinished_steps.is_empty()
+  received
+}
+
+fn forward_slowly(lines: [Text]) {
+  for line in lines {
+    expect forward(line)
+    _ = tasks.sleep(1s)
+  }
+
+  close_backlog()
+}
+
+const three: List<Text> = ["one", "two", "three"]
+
+test "lines wait for a pipeline that's down" {
+  expect lines_received(three, Server { port: 9000, opens_at_ms: 600_000 }, (_, _) => []) == three
+}
+
+test "no line is lost or repeated when the pipeline ends an idle connection" {
+  ending: test_peers.Action = each(:close, :reset)
+  received = lines_received(three, Server { port: 9000 }, (_, ends_line) => {
+    if ends_line { [Step { after_ms: 100, action: ending }] } else { [] }
+  })
+
+  expect received == three
+}
+
+test "the pipeline's replies are ignored, and don't hide that it has closed" {
+  received = lines_received(three, Server { port: 9000 }, (_, ends_line) => {
+    if ends_line { [test_peers.send(0, "ok\n"), Step { action: :close }] } else { [] }
+  })
+
+  expect received == three
+}
+
+test "a pipeline that stalls keeps its connection, and gets every line in order" {
+  lines = List.filled_by(50, i => "{i}".pad_end(4000, 'x'))
+  received = lines_received(lines, Server { port: 9000 }, (event, _) => {
+    expect event.peer == "9000/0"
+    if event.kind is not :opened { return [] }
+    [
+      Step { action: :limit_reads(0, 1) },
+      Step { after_ms: 600_000, action: :limit_reads(1 << 20, 1) },
+    ]
+  })
+
+  expect received == lines
+}
+
+test "a line whose write is broken off is sent again, whole" {
+  line = "x".repeat(200_000)  // more than the simulated connection buffers
+  received = lines_received([line], Server { port: 9000 }, (event, _) => {
+    if event.kind is not :opened or event.peer != "9000/0" { return [] }
+    [Step { action: :limit_reads(0, 1) }, Step { after_ms: 500, action: :reset }]
+  })
+
+  expect received == [line]
+}
