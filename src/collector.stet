@@ -1,16 +1,20 @@
 // Decides what becomes of each datagram, and counts and logs it.
 import logging
+import ./fingerprint { SecretKey }
 import ./pipeline
 import ./report
+import ./ring { Capacity, Entry, Ring }
 
 // This much of a malformed datagram is logged.
 const excerpt_size = 80
 
-pub data Totals { forwarded: Int = 0, malformed: Int = 0, dropped: Int = 0 }
+pub data Totals { forwarded: Int = 0, duplicates: Int = 0, malformed: Int = 0, dropped: Int = 0 }
 
-pub type Collector { pub readonly totals: Totals }
+pub type Collector { key: SecretKey, ring: Ring, pub readonly totals: Totals }
 
-pub fn Collector.new() -> Collector { Collector { totals: Totals {} } }
+pub fn Collector.new(key: SecretKey, capacity: Capacity) -> Collector {
+  Collector { key, ring: Ring.new(capacity), totals: Totals {} }
+}
 
 pub fn Collector.receive(edit self, datagram: [u8], sender: Str) {
   received = report.parse(datagram) catch reason {
@@ -18,11 +22,19 @@ pub fn Collector.receive(edit self, datagram: [u8], sender: Str) {
     return log_malformed(datagram, sender, reason, @totals.malformed)
   }
 
+  entry = Entry { observation: received.observation, fingerprint: @key.fingerprint(received) }
+  if @ring.judge(entry) is :duplicate {
+    @totals.duplicates += 1
+    return log_report(:info, "absorbed a duplicate", received, sender)
+  }
+
+  // A dropped report isn't remembered, so its next copy gets another chance.
   if not pipeline.forward(received.line) {
     @totals.dropped += 1
     return log_report(:error, "dropped a report, as the backlog is full", received, sender)
   }
 
+  @ring.remember(entry)
   @totals.forwarded += 1
 }
 
@@ -43,6 +55,7 @@ fn log_malformed(datagram: [u8], sender: Str, reason: report.Malformed, count: I
 pub fn Totals.log(self) {
   logging.log(:info, "totals", numbers: [
     ("forwarded", @forwarded),
+    ("duplicates", @duplicates),
     ("malformed", @malformed),
     ("dropped", @dropped),
   ])

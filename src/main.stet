@@ -1,7 +1,7 @@
-// collector --listen HOST:PORT --forward HOST:PORT [--backlog REPORTS]
+// collector --listen HOST:PORT --forward HOST:PORT [--capacity REPORTS] [--backlog REPORTS]
 //
-// Receives weather reports over UDP, and forwards them over TCP. It never replies to a station,
-// since a sender's address can be forged.
+// Receives weather reports over UDP, and forwards each one once over TCP. It never replies to a
+// station, since a sender's address can be forged.
 
 import cli
 import logging
@@ -10,7 +10,9 @@ import serving
 import settings
 import tasks
 import ./collector { Collector }
+import ./fingerprint { SecretKey }
 import ./pipeline { Backlog }
+import ./ring { Capacity }
 
 // No datagram is larger. With a smaller limit, a long one would be dropped before it was counted.
 const max_udp_size = 65_536
@@ -20,10 +22,11 @@ const shutdown_timeout = 4s
 
 type BacklogSize = Size where it >= 1
 
-// Receives weather reports over UDP, and forwards them over TCP.
+// Receives weather reports over UDP, and forwards each one once over TCP.
 data Options is cli.Cli {
   listen: net.Address,             // where stations send their reports
   forward: settings.Peer,          // where the ingest pipeline listens
+  capacity: Capacity = 100_000,    // how many reports the ring remembers
   backlog: BacklogSize = 100_000,  // how many reports may wait for the pipeline
 }
 
@@ -63,7 +66,7 @@ fn main() -> u8 {
   port = LocalPort.of_socket(socket) else panic("an open UDP socket has a port")
   Console.line("listening on {options.listen.line_with_port(port)}")
 
-  var collector = Collector.new()
+  var collector = Collector.new(SecretKey.random(), options.capacity)
   with Backlog = pipeline.new_backlog(options.backlog) {
     (was_told_to_stop, unsent) =
       tasks.race(() => collect(socket, edit collector), () => pipeline.deliver(options.forward))

@@ -26,6 +26,42 @@ fn send(station: Str, datagram: [u8]) {
   expect write_bytes(station, datagram, 10ms).end is :gave_up
 }
 
+test "a report that's sent several times is forwarded once, from whichever address" {
+  with_collector(() => {
+    start_pipeline()
+    since = checkpoint()
+    send("a", heathrow)
+    send("a", heathrow)
+    send("b", gatwick)
+    send("relay", "{heathrow}\n")
+    expect forwarded() == [heathrow, gatwick]
+    expect since.log_lines().count(line => line.contains("absorbed a duplicate")) == 2
+    expect since.was_logged("report=\"{heathrow}\"")
+  })
+}
+
+test "stations that resend at the same time each have their report forwarded once" {
+  with_collector(() => {
+    start_pipeline()
+    _ = simulate(only: [], () => tasks.map_index(4, i => {
+      for _ in 0..2 {
+        send("radio-{i}", if i % 2 == 0 { heathrow } else { gatwick })
+      }
+    }))
+
+    expect forwarded().sorted() == [gatwick, heathrow]
+  })
+}
+
+test "a full ring forgets the oldest observation" {
+  with_collector(["--capacity", "2"], () => {
+    start_pipeline()
+    oldest = "OBS EGLL 2027-03-01T07:50:00Z temp=6"
+    for line in [heathrow, oldest, gatwick, heathrow, gatwick, oldest] { send("a", line) }
+    expect forwarded() == [heathrow, oldest, gatwick, oldest]
+  })
+}
+
 test "malformed datagrams are counted and logged, and not forwarded" {
   with_collector(() => {
     start_pipeline()
@@ -38,7 +74,7 @@ test "malformed datagrams are counted and logged, and not forwarded" {
     expect forwarded() == [heathrow]
 
     send_sigterm()
-    expect since.was_logged("totals forwarded=1 malformed=2")
+    expect since.was_logged("totals forwarded=1 duplicates=0 malformed=2")
     expect since.exit_codes() == [0]
   })
 }
@@ -48,12 +84,17 @@ test "reports wait for the pipeline, as far as the backlog has room" {
     since = checkpoint()
     send("a", heathrow)  // This one is being sent, so it has left the backlog.
     send("b", "{gatwick}\r\n")
-    send("c", "OBS EGSS 2027-03-01T08:50:00Z temp=6")
+    stansted = "OBS EGSS 2027-03-01T08:50:00Z temp=6"
+    send("c", stansted)
     expect since.was_logged("the pipeline is unreachable")
     expect since.was_logged("the backlog is full")
 
     start_pipeline()
     expect forwarded() == [heathrow, gatwick]
+
+    // The dropped report wasn't remembered, so its next copy gets through.
+    send("c", stansted)
+    expect forwarded() == [stansted]
   })
 }
 

@@ -10,7 +10,7 @@ const max_station_size = 64
 pub type Kind = original | correction
 
 // One station at one time. A correction has the same one as the report that it corrects.
-pub data Observation { time: Moment, station: Text }
+pub data Observation is Ordered { time: Moment, station: Text }
 
 pub data Report {
   kind: Kind,
