@@ -8,7 +8,14 @@ import ./ring { Capacity, Entry, Ring }
 // This much of a malformed datagram is logged.
 const excerpt_size = 80
 
-pub data Totals { forwarded: Int = 0, duplicates: Int = 0, malformed: Int = 0, dropped: Int = 0 }
+pub data Totals {
+  forwarded: Int = 0,    // put in the pipeline's backlog
+  corrections: Int = 0,  // how many of those were corrections
+  duplicates: Int = 0,
+  superseded: Int = 0,
+  malformed: Int = 0,
+  dropped: Int = 0,  // found the backlog full
+}
 
 pub type Collector { key: SecretKey, ring: Ring, pub readonly totals: Totals }
 
@@ -22,10 +29,22 @@ pub fn Collector.receive(edit self, datagram: [u8], sender: Str) {
     return log_malformed(datagram, sender, reason, @totals.malformed)
   }
 
-  entry = Entry { observation: received.observation, fingerprint: @key.fingerprint(received) }
-  if @ring.judge(entry) is :duplicate {
-    @totals.duplicates += 1
-    return log_report(:info, "absorbed a duplicate", received, sender)
+  entry = Entry {
+    observation: received.observation,
+    is_correction: received.kind is :correction,
+    fingerprint: @key.fingerprint(received),
+  }
+
+  match @ring.judge(entry) {
+    :duplicate => {
+      @totals.duplicates += 1
+      return log_report(:info, "absorbed a duplicate", received, sender)
+    }
+    :superseded => {
+      @totals.superseded += 1
+      return log_report(:info, "absorbed an original that has been corrected", received, sender)
+    }
+    :fresh => {}
   }
 
   // A dropped report isn't remembered, so its next copy gets another chance.
@@ -36,6 +55,10 @@ pub fn Collector.receive(edit self, datagram: [u8], sender: Str) {
 
   @ring.remember(entry)
   @totals.forwarded += 1
+  if received.kind is :correction {
+    @totals.corrections += 1
+    log_report(:info, "forwarding a correction", received, sender)
+  }
 }
 
 fn log_report(level: logging.Level, message: LogLine, received: report.Report, sender: Str) {
@@ -55,7 +78,9 @@ fn log_malformed(datagram: [u8], sender: Str, reason: report.Malformed, count: I
 pub fn Totals.log(self) {
   logging.log(:info, "totals", numbers: [
     ("forwarded", @forwarded),
+    ("corrections", @corrections),
     ("duplicates", @duplicates),
+    ("superseded", @superseded),
     ("malformed", @malformed),
     ("dropped", @dropped),
   ])

@@ -6,6 +6,7 @@ with scenarios
 
 const heathrow = "OBS EGLL 2027-03-01T08:50:00Z temp=7.5"
 const gatwick = "OBS EGKK 2027-03-01T08:50:00Z temp=7.5"
+const corrected = "COR EGLL 2027-03-01T08:50:00Z temp=5.7"
 
 // The pipeline is down until the scene calls `start_pipeline`.
 fn with_collector(options: [Str] = [], scene: fn()) {
@@ -62,6 +63,39 @@ test "a full ring forgets the oldest observation" {
   })
 }
 
+test "a late correction is forwarded once, and a straggling original doesn't undo it" {
+  with_collector(() => {
+    start_pipeline()
+    send("a", heathrow)
+    wait(5m)
+    since = checkpoint()
+    for line in [corrected, heathrow, corrected] { send("a", line) }
+    expect forwarded() == [heathrow, corrected]
+    expect since.was_logged("forwarding a correction")
+    expect since.was_logged("absorbed an original that has been corrected")
+
+    send_sigterm()
+    expect since.was_logged("totals forwarded=2 corrections=1 duplicates=1 superseded=1")
+  })
+}
+
+test "a correction that overtakes its original is forwarded in its place" {
+  with_collector(() => {
+    start_pipeline()
+    for line in [corrected, heathrow] { send("a", line) }
+    expect forwarded() == [corrected]
+  })
+}
+
+test "a station can correct a correction, and then correct it back" {
+  with_collector(() => {
+    start_pipeline()
+    lines = [heathrow, corrected, "COR EGLL 2027-03-01T08:50:00Z temp=5.8", corrected]
+    for line in lines { send("a", line) }
+    expect forwarded().join("\n") == lines.join("\n")
+  })
+}
+
 test "malformed datagrams are counted and logged, and not forwarded" {
   with_collector(() => {
     start_pipeline()
@@ -74,7 +108,9 @@ test "malformed datagrams are counted and logged, and not forwarded" {
     expect forwarded() == [heathrow]
 
     send_sigterm()
-    expect since.was_logged("totals forwarded=1 duplicates=0 malformed=2")
+    expect since.was_logged(
+      "totals forwarded=1 corrections=0 duplicates=0 superseded=0 malformed=2"
+    )
     expect since.exit_codes() == [0]
   })
 }

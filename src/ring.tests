@@ -1,5 +1,10 @@
 fn entry_at(minute: u8, station: Str = "A", fingerprint: u64 = 0) -> Entry {
-  Entry { observation: Observation { time: Moment.epoch() + 1m * minute, station }, fingerprint }
+  observation = Observation { time: Moment.epoch() + 1m * minute, station }
+  Entry { observation, is_correction: false, fingerprint }
+}
+
+fn correction_at(minute: u8, fingerprint: u64 = 0) -> Entry {
+  Entry { ..entry_at(minute, fingerprint: fingerprint), is_correction: true }
 }
 
 fn ring_of(capacity: Capacity, entries: [Entry]) -> Ring {
@@ -26,4 +31,24 @@ test "a report that's older than all in a full ring is held, and is the next to 
   expect ring.held.keys() == [entry_at(1), entry_at(6)]
   ring.remember(entry_at(2))
   expect ring.held.keys() == [entry_at(2), entry_at(6)]
+}
+
+test "a correction replaces each original of its station and time, and evicts nothing" {
+  originals = [entry_at(2), entry_at(2, fingerprint: u64.max_value())]
+  ring = ring_of(4, [entry_at(1), originals[0], originals[1], entry_at(2, "B"), correction_at(2)])
+  expect ring.held.keys() == [entry_at(1), correction_at(2), entry_at(2, "B")]
+}
+
+test "a correction is fresh even with its original's content, and only its copy is a duplicate" {
+  expect ring_of(9, [entry_at(1)]).judge(correction_at(1)) == :fresh
+  expect ring_of(9, [correction_at(1)]).judge(correction_at(1)) == :duplicate
+  expect ring_of(9, [correction_at(1)]).judge(correction_at(1, fingerprint: 7)) == :fresh
+}
+
+test "a correction supersedes only the originals of its own station and time" {
+  ring = ring_of(9, [correction_at(2)])
+  expect ring.judge(entry_at(2, fingerprint: 7)) == :superseded
+  expect ring.judge(entry_at(1)) == :fresh
+  expect ring.judge(entry_at(3)) == :fresh
+  expect ring.judge(entry_at(2, "B")) == :fresh
 }
