@@ -23,8 +23,8 @@ pub fn Collector.new(key: SecretKey, capacity: Capacity) -> Collector {
   Collector { key, ring: Ring.new(capacity), totals: Totals {} }
 }
 
-pub fn Collector.receive(edit self, datagram: [u8], sender: Str) {
-  received = report.parse(datagram) catch reason {
+pub fn Collector.receive(edit self, datagram: [u8], sender: Str, now: Moment) {
+  received = report.parse(datagram, now) catch reason {
     @totals.malformed += 1
     return log_malformed(datagram, sender, reason, @totals.malformed)
   }

@@ -1,7 +1,8 @@
 const sample = "OBS EGLL 2027-01-07T07:50:00Z temp=7.5"
+const today = Moment.from_seconds(1_799_308_800)
 
 fn of(line: Str, key_byte: u8 = 1) -> u64 {
-  SecretKey { bytes: [key_byte; 16] }.fingerprint(report.parse(line))
+  SecretKey { bytes: [key_byte; 16] }.fingerprint(report.parse(line, today))
 }
 
 test "a fingerprint depends on the key, the station, the time and the content" {
@@ -17,6 +18,6 @@ test "it doesn't depend on how the time is written, or the line ending" {
 }
 
 test "each run has its own key" {
-  received = report.parse(sample)
+  received = report.parse(sample, today)
   expect SecretKey.random().fingerprint(received) != SecretKey.random().fingerprint(received)
 }

@@ -37,7 +37,9 @@ fn receive_datagrams(socket: net.Socket, edit collector: Collector) -> Bool {
   loop {
     datagram.clear()
     match Udp.receive(socket, edit datagram, max_udp_size) {
-      :ok(_, sender) => collector.receive(datagram, sender.endpoint()?.text() else "unknown")
+      :ok(_, sender) => {
+        collector.receive(datagram, sender.endpoint()?.text() else "unknown", Clock.now())
+      }
       :refused | :timed_out => {}
       :canceled => return true
       :closed | :malformed => return false

@@ -96,6 +96,15 @@ test "a station can correct a correction, and then correct it back" {
   })
 }
 
+test "a station whose clock is years ahead can't crowd the others out of the ring" {
+  with_collector(["--capacity", "2"], () => {
+    start_pipeline()
+    for year in 2072..2075 { send("broken", "OBS EGSS {year}-03-01T08:50:00Z temp=6") }
+    for line in [heathrow, gatwick, heathrow, gatwick] { send("a", line) }
+    expect forwarded() == [heathrow, gatwick]
+  })
+}
+
 test "malformed datagrams are counted and logged, and not forwarded" {
   with_collector(() => {
     start_pipeline()

@@ -7,6 +7,10 @@ import time
 pub const max_datagram_size = 4096
 const max_station_size = 64
 
+// Entries from the far future would never be the oldest, so they'd fill the ring for good. A day
+// allows for a station that sends its local time as UTC.
+const max_time_ahead = 24h
+
 pub type Kind = original | correction
 
 // One station at one time. A correction has the same one as the report that it corrects.
@@ -19,9 +23,16 @@ pub data Report {
   line: Str,  // all that the station sent, without its line ending
 }
 
-pub type Malformed = too_long | not_text | bad_kind | bad_station | bad_time | no_content
+pub type Malformed =
+  | too_long
+  | not_text
+  | bad_kind
+  | bad_station
+  | bad_time
+  | future_time
+  | no_content
 
-pub fn parse(datagram: [u8]) -> Report fails Malformed {
+pub fn parse(datagram: [u8], now: Moment) -> Report fails Malformed {
   if datagram.size > max_datagram_size { fail :too_long }
   line = without_line_ending(datagram).utf8() else fail :not_text
 
@@ -34,6 +45,7 @@ pub fn parse(datagram: [u8]) -> Report fails Malformed {
   kind = parse_kind(kind_word) else fail :bad_kind
   if not is_station(station) { fail :bad_station }
   observed_at = time.parse(time_word) else fail :bad_time
+  if observed_at - now > max_time_ahead { fail :future_time }
   if content.is_blank() { fail :no_content }
   Report { kind, observation: Observation { time: observed_at, station }, content, line }
 }

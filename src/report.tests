@@ -1,8 +1,12 @@
 const sample = "OBS EGLL 2027-01-07T07:50:00Z wind=240/12 temp=7.5°C"
 
+fn parse_today(datagram: [u8]) -> Report {
+  parse(datagram, time.parse("2027-01-07T08:00:00Z") else panic("that's a time"))
+}
+
 test "a report has a kind, a station, a time and content" {
   datagram = "{sample}{each("", "\n", "\r\n")}"
-  report = parse(datagram)
+  report = parse_today(datagram)
   expect report.kind == :original
   expect report.observation.station == "EGLL"
   expect report.observation.time == Moment.from_seconds(1_799_308_200)
@@ -10,44 +14,54 @@ test "a report has a kind, a station, a time and content" {
   expect report.line == sample
 }
 
-expect parse("COR 0-20000-0-03772 2027-01-07T07:50:00Z x").kind == :correction
+expect parse_today("COR 0-20000-0-03772 2027-01-07T07:50:00Z x").kind == :correction
 
 test "a time is the same observation however it's written" {
-  expect parse("OBS EGLL 2027-01-07T08:50:00.000+01:00 x").observation == parse(sample).observation
+  expect parse_today("OBS EGLL 2027-01-07T08:50:00.000+01:00 x").observation
+    == parse_today(sample).observation
 }
 
 test "a malformed datagram is refused with its reason" {
-  expect parse("") fails :bad_kind
-  expect parse("obs EGLL 2027-01-07T07:50:00Z x") fails :bad_kind
-  expect parse("OBS") fails :bad_station
-  expect parse("OBS  EGLL 2027-01-07T07:50:00Z x") fails :bad_station
-  expect parse("OBS EG/LL 2027-01-07T07:50:00Z x") fails :bad_station
-  expect parse("OBS EGLL") fails :bad_time
-  expect parse("OBS EGLL 2027-02-30T07:50:00Z x") fails :bad_time
-  expect parse("OBS EGLL 2027-01-07T07:50:00 x") fails :bad_time
-  expect parse("OBS EGLL 2027-01-07T07:50:00Z") fails :no_content
-  expect parse("OBS EGLL 2027-01-07T07:50:00Z   \n") fails :no_content
-  expect parse(concat([sample, [0xff]])) fails :not_text
+  expect parse_today("") fails :bad_kind
+  expect parse_today("obs EGLL 2027-01-07T07:50:00Z x") fails :bad_kind
+  expect parse_today("OBS") fails :bad_station
+  expect parse_today("OBS  EGLL 2027-01-07T07:50:00Z x") fails :bad_station
+  expect parse_today("OBS EG/LL 2027-01-07T07:50:00Z x") fails :bad_station
+  expect parse_today("OBS EGLL") fails :bad_time
+  expect parse_today("OBS EGLL 2027-02-30T07:50:00Z x") fails :bad_time
+  expect parse_today("OBS EGLL 2027-01-07T07:50:00 x") fails :bad_time
+  expect parse_today("OBS EGLL 2027-01-07T07:50:00Z") fails :no_content
+  expect parse_today("OBS EGLL 2027-01-07T07:50:00Z   \n") fails :no_content
+  expect parse_today(concat([sample, [0xff]])) fails :not_text
 }
 
 test "a report can't hide a second line or a terminal's escape" {
-  expect parse("{sample}{each("\n", "\r", "\0", "\u{1b}", "\u{2028}")}{sample}") fails :not_text
-  expect parse("{sample}\n\n") fails :not_text
+  expect parse_today(
+    "{sample}{each("\n", "\r", "\0", "\u{1b}", "\u{2028}")}{sample}"
+  ) fails :not_text
+  expect parse_today("{sample}\n\n") fails :not_text
 }
 
 test "a datagram may have 4,096 bytes, and a station's name 64" {
   longest = sample.pad_end(4096 + sample.char_count() - sample.size, 'x')
-  expect parse(longest).line.size == 4096
-  expect parse("{longest}x") fails :too_long
+  expect parse_today(longest).line.size == 4096
+  expect parse_today("{longest}x") fails :too_long
 
-  expect parse("OBS {"A".repeat(64)} 2027-01-07T07:50:00Z x").observation.station.size == 64
-  expect parse("OBS {"A".repeat(65)} 2027-01-07T07:50:00Z x") fails :bad_station
+  expect parse_today("OBS {"A".repeat(64)} 2027-01-07T07:50:00Z x").observation.station.size == 64
+  expect parse_today("OBS {"A".repeat(65)} 2027-01-07T07:50:00Z x") fails :bad_station
+}
+
+test "a report may be from any time in the past, and up to a day ahead" {
+  expect parse_today("OBS EGLL 0001-01-01T00:00:00Z x").content == "x"
+  expect parse_today("OBS EGLL 2027-01-08T08:00:00Z x").content == "x"
+  expect parse_today("OBS EGLL 2027-01-08T08:00:01Z x") fails :future_time
+  expect parse_today("COR EGLL 9999-12-31T23:59:59Z x") fails :future_time
 }
 
 test "a damaged report is refused, or is read as one line" (at: u8, noise: List<u8>) {
   cut = Int(at) % (sample.size + 1)
   datagram = concat([sample.bytes[..cut], noise, sample.bytes[cut..]])
-  report = parse(datagram) catch _ { return }
+  report = parse_today(datagram) catch _ { return }
   expect datagram.starts_with(report.line) and report.line.ends_with(report.content)
   expect not report.line.has('\n') and not report.line.has('\r')
 }
