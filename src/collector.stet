@@ -29,12 +29,7 @@ pub fn Collector.receive(edit self, datagram: [u8], sender: Str, now: Moment) {
     return log_malformed(datagram, sender, reason, @totals.malformed)
   }
 
-  entry = Entry {
-    observation: received.observation,
-    is_correction: received.kind is :correction,
-    fingerprint: @key.fingerprint(received),
-  }
-
+  entry = @entry_for(received)
   match @ring.judge(entry) {
     :duplicate => {
       @totals.duplicates += 1
@@ -58,6 +53,14 @@ pub fn Collector.receive(edit self, datagram: [u8], sender: Str, now: Moment) {
   if received.kind is :correction {
     @totals.corrections += 1
     log_report(:info, "forwarding a correction", received, sender)
+  }
+}
+
+fn Collector.entry_for(self, received: report.Report) -> Entry {
+  Entry {
+    observation: received.observation,
+    is_correction: received.kind is :correction,
+    fingerprint: @key.fingerprint(received),
   }
 }
 
