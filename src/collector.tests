@@ -53,7 +53,7 @@ fn Model.receive(edit self, sent: Sent, has_room: Bool, was_kept: fn(Sent) -> Bo
   true
 }
 
-fn Collector.holds(self, sent: Sent) -> Bool {
+fn Collector.remembers(self, sent: Sent) -> Bool {
   line = sent.line()
   received = report.parse(line, Moment.epoch()) catch _ { panic("the line is valid") }
   @ring.judge(@entry_for(received)) is :duplicate
@@ -77,7 +77,7 @@ test "the collector agrees with a plain model" (capacity: SmallCapacity, steps: 
         }
 
         collector.receive(sent.line(), "station", Moment.epoch())
-        if model.receive(sent, has_room, other => collector.holds(other)) {
+        if model.receive(sent, has_room, other => collector.remembers(other)) {
           expected.push("{sent.line()}\n")
         }
       }
@@ -89,6 +89,6 @@ test "the collector agrees with a plain model" (capacity: SmallCapacity, steps: 
 
     expect take_backlog() == expected
     expect collector.totals == model.totals
-    expect model.held.all(sent => collector.holds(sent))
+    expect model.held.all(sent => collector.remembers(sent))
   }
 }

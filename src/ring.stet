@@ -14,11 +14,38 @@ pub type Verdict =
   | duplicate   // The ring holds this very report.
   | superseded  // It's an original, and the ring holds its correction.
 
-pub type Ring { capacity: Capacity, held: sorted.SortedMap<Entry, ()> }
+pub type Ring { pub readonly capacity: Capacity, held: sorted.SortedMap<Entry, ()> }
+  claim @held.is_valid()
+  claim @held.size <= @capacity
 
-pub fn Ring.new(capacity: Capacity) -> Ring { Ring { capacity, held: sorted.SortedMap.new() } }
+  // A correction is the only entry for its observation.
+  claim every a in @held.entries() {
+    every b in @held.entries() {
+      if a.key.is_correction and a.key.observation == b.key.observation { a.key == b.key }
+    }
+  }
+
+pub spec fn Ring.holds(self, entry: Entry) -> Bool { @held.has(entry) }
+
+pub spec fn Ring.holds_correction_of(self, observation: Observation) -> Bool {
+  any row in @held.entries() { row.key.is_correction and row.key.observation == observation }
+}
+
+spec fn replaces(entry: Entry, other: Entry) -> Bool {
+  entry.is_correction and entry.observation == other.observation
+}
+
+pub fn Ring.new(capacity: Capacity) -> Ring {
+  claim result.capacity == capacity and result.held.size == 0
+
+  Ring { capacity, held: sorted.SortedMap.new() }
+}
 
 pub fn Ring.judge(self, entry: Entry) -> Verdict {
+  claim (result is :duplicate) == @holds(entry)
+  claim (result is :superseded)
+    == (not entry.is_correction and @holds_correction_of(entry.observation))
+
   if @held.has(entry) { return :duplicate }
   if entry.is_correction { return :fresh }
   if first_of(@held, entry.observation)?.is_correction == true { :superseded } else { :fresh }
@@ -26,6 +53,23 @@ pub fn Ring.judge(self, entry: Entry) -> Verdict {
 
 // Adds the entry of a fresh report. A correction replaces all that's held for its observation.
 pub fn Ring.remember(edit self, entry: Entry) {
+  proved require not @holds(entry)
+  proved require entry.is_correction or not @holds_correction_of(entry.observation)
+
+  claim @holds(entry) and @capacity == old @capacity
+  claim every row in @held.entries() {
+    row.key == entry or ((old self).holds(row.key) and not replaces(entry, row.key))
+  }
+
+  // Any other entry stays, unless the ring is full and none has an older observation time.
+  claim every gone in (old @held).entries() {
+    if not @holds(gone.key) and not replaces(entry, gone.key) {
+      @held.size == @capacity and every row in (old @held).entries() {
+        gone.key.observation.time <= row.key.observation.time
+      }
+    }
+  }
+
   if entry.is_correction { remove_all_of(edit @held, entry.observation) }
 
   // Evicting first keeps the new entry even if it's the oldest, since its copies are on their way.
@@ -34,11 +78,37 @@ pub fn Ring.remember(edit self, entry: Entry) {
 }
 
 fn first_of(held: sorted.SortedMap<Entry, ()>, observation: Observation) -> Entry? {
+  proved require held.is_valid()
+  claim match result {
+    some(entry) => held.has(entry) and entry.observation == observation
+    none => every row in held.entries() { row.key.observation != observation }
+  }
+
   var later = held.iter().at_least(Entry { observation, is_correction: false, fingerprint: 0 })
   first = try later.next()
   if first.key.observation == observation { first.key } else { none }
 }
 
 fn remove_all_of(edit held: sorted.SortedMap<Entry, ()>, observation: Observation) {
-  while first_of(held, observation) is some(entry) { _ = held.remove(entry) }
+  proved require held.is_valid()
+  claim held.is_valid()
+  claim held.size < old held.size or identical(held, old held)
+  claim every row in held.entries() {
+    (old held).has(row.key) and row.key.observation != observation
+  }
+
+  claim every row in (old held).entries() {
+    held.has(row.key) or row.key.observation == observation
+  }
+
+  while first_of(held, observation) is some(entry) {
+    invariant held.is_valid()
+    invariant held.size < old held.size or identical(held, old held)
+    invariant every row in held.entries() { (old held).has(row.key) }
+    invariant every row in (old held).entries() {
+      held.has(row.key) or row.key.observation == observation
+    }
+
+    _ = held.remove(entry)
+  }
 }
