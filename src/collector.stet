@@ -23,7 +23,31 @@ pub fn Collector.new(key: SecretKey, capacity: Capacity) -> Collector {
   Collector { key, ring: Ring.new(capacity), totals: Totals {} }
 }
 
+spec fn is_wanted(ring: Ring, entry: Entry) -> Bool {
+  not ring.holds(entry) and (entry.is_correction or not ring.holds_correction_of(entry.observation))
+}
+
 pub fn Collector.receive(edit self, datagram: [u8], sender: Str, now: Moment) {
+  // A malformed datagram is counted and logged, and never forwarded.
+  claim report.parse(datagram, now) called
+  claim @totals.malformed == old @totals.malformed + if report.parse failed _ { 1 } else { 0 }
+  claim after report.parse(_, _) failed _ { logging.log called and pipeline.forward never called }
+
+  // A report is forwarded exactly when the ring holds neither it nor its correction.
+  claim every report.parse(_, _) returned parsed {
+    (pipeline.forward called) == is_wanted(old @ring, (old self).entry_for(parsed))
+  }
+
+  claim pipeline.forward.calls.size <= 1
+  claim before pipeline.forward(line) { last report.parse returned parsed and line == parsed.line }
+
+  // The ring remembers what the backlog took, and otherwise stays as it was.
+  claim every report.parse(_, _) returned parsed {
+    if pipeline.forward returned true { @ring.holds(@entry_for(parsed)) }
+  }
+
+  claim pipeline.forward returned true or identical(@ring, old @ring)
+
   received = report.parse(datagram, now) catch reason {
     @totals.malformed += 1
     return log_malformed(datagram, sender, reason, @totals.malformed)

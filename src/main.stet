@@ -3,6 +3,8 @@
 // Receives weather reports over UDP, and forwards each one once over TCP. It never replies to a
 // station, since a sender's address can be forged.
 
+must only panic explicitly
+
 import cli
 import logging
 import net
@@ -13,6 +15,9 @@ import ./collector { Collector }
 import ./fingerprint { SecretKey }
 import ./pipeline { Backlog }
 import ./ring { Capacity }
+
+// No report gets past the collector's rules.
+claim never uses pipeline.forward except [Collector.receive]
 
 // No datagram is larger. With a smaller limit, a long one would be dropped before it was counted.
 const max_udp_size = 65_536

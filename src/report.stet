@@ -33,6 +33,14 @@ pub type Malformed =
   | no_content
 
 pub fn parse(datagram: [u8], now: Moment) -> Report fails Malformed {
+  claim never panics
+  claim if succeeds {
+    datagram.starts_with(result.line) and datagram.size - result.line.size <= 2
+  }
+
+  claim if succeeds { not result.line.chars.any(c => c is '\n' | '\r') }
+  claim if succeeds { result.observation.time - now <= 24h }
+
   if datagram.size > max_datagram_size { fail :too_long }
   line = without_line_ending(datagram).utf8() else fail :not_text
 
