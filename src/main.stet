@@ -25,7 +25,7 @@ const max_udp_size = 65_536
 // How long the backlog has to reach the pipeline, once the collector has stopped receiving.
 const shutdown_timeout = 4s
 
-type BacklogSize = Size where it >= 1
+type BacklogSize = Int where 1 <= it <= 1_000_000_000
 
 // Receives weather reports over UDP, and forwards each one once over TCP.
 data Options is cli.Cli {

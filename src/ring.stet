@@ -3,7 +3,7 @@
 import sorted
 import ./report { Observation }
 
-pub type Capacity = Size where it >= 1
+pub type Capacity = Int where it >= 1
 
 // Entries are ordered by their fields, so the first has the oldest observation time, and those of
 // one observation are side by side.
