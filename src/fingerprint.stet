@@ -1,6 +1,5 @@
 // Fingerprints reports under a secret key. Without the key, nobody can make up a report that has
 // the fingerprint of a real one, and so have the real one absorbed.
-import arrays
 import siphash
 import ./report { Report }
 
@@ -8,8 +7,9 @@ pub type SecretKey { bytes: secret [u8; 16] }
 
 // The ring doesn't outlast the process, so each run can have a new key that's never stored.
 pub fn SecretKey.random() -> SecretKey {
-  bytes = Random.bytes(16)
-  SecretKey { bytes: arrays.filled_by(i => bytes[i]) }
+  var bytes = [u8(0); 16]
+  for i, byte in Random.bytes(16) { bytes[i] = byte }
+  SecretKey { bytes }
 }
 
 pub fn SecretKey.fingerprint(self, received: Report) -> u64 {
