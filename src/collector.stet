@@ -43,7 +43,10 @@ pub fn Collector.receive(edit self, datagram: [u8], sender: Str, now: Moment) {
 
   // The ring remembers what the backlog took, and otherwise stays as it was.
   claim every report.parse(_, _) returned parsed {
-    if pipeline.forward returned true { @ring.holds(@entry_for(parsed)) }
+    if pipeline.forward returned true {
+      @ring.has_added(@entry_for(parsed), old @ring)
+        and @ring.has_evicted_only_oldest(@entry_for(parsed), old @ring)
+    }
   }
 
   claim pipeline.forward returned true or identical(@ring, old @ring)
@@ -81,6 +84,9 @@ pub fn Collector.receive(edit self, datagram: [u8], sender: Str, now: Moment) {
 }
 
 fn Collector.entry_for(self, received: report.Report) -> Entry {
+  claim result.observation == received.observation
+  claim result.is_correction == (received.kind is :correction)
+
   Entry {
     observation: received.observation,
     is_correction: received.kind is :correction,

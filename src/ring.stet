@@ -35,6 +35,24 @@ spec fn replaces(entry: Entry, other: Entry) -> Bool {
   entry.is_correction and entry.observation == other.observation
 }
 
+// It holds `entry`, nothing else that's new, and nothing that `entry` replaces.
+pub spec fn Ring.has_added(self, entry: Entry, was: Ring) -> Bool {
+  @holds(entry) and @capacity == was.capacity and every row in @held.entries() {
+    row.key == entry or (was.holds(row.key) and not replaces(entry, row.key))
+  }
+}
+
+// What `entry` doesn't replace is still there, unless the ring is full and nothing was older.
+pub spec fn Ring.has_evicted_only_oldest(self, entry: Entry, was: Ring) -> Bool {
+  every gone in was.held.entries() {
+    if not @holds(gone.key) and not replaces(entry, gone.key) {
+      @held.size == @capacity and every row in was.held.entries() {
+        gone.key.observation.time <= row.key.observation.time
+      }
+    }
+  }
+}
+
 pub fn Ring.new(capacity: Capacity) -> Ring {
   claim result.capacity == capacity and result.held.size == 0
 
@@ -56,19 +74,7 @@ pub fn Ring.remember(edit self, entry: Entry) {
   proved require not @holds(entry)
   proved require entry.is_correction or not @holds_correction_of(entry.observation)
 
-  claim @holds(entry) and @capacity == old @capacity
-  claim every row in @held.entries() {
-    row.key == entry or ((old self).holds(row.key) and not replaces(entry, row.key))
-  }
-
-  // Any other entry stays, unless the ring is full and none has an older observation time.
-  claim every gone in (old @held).entries() {
-    if not @holds(gone.key) and not replaces(entry, gone.key) {
-      @held.size == @capacity and every row in (old @held).entries() {
-        gone.key.observation.time <= row.key.observation.time
-      }
-    }
-  }
+  claim @has_added(entry, old self) and @has_evicted_only_oldest(entry, old self)
 
   if entry.is_correction { remove_all_of(edit @held, entry.observation) }
 
