@@ -13,3 +13,17 @@
 4. Any other report is forwarded. None is taken for a copy of another station's or another time's.
 5. The ring never holds more entries than its capacity, and eviction always removes the entry with the oldest observation time.
 6. A malformed datagram is counted and logged, and never forwarded.
+
+Rules 2 and 4 give way only when the backlog is full, as below.
+
+## Other rules
+- Two reports are identical if they have the same kind, station, instant (to the microsecond) and content. Case matters, and the sender's address, the time's spelling and the line ending don't. So a correction with its original's content is still forwarded.
+- Different originals for one station and time are all forwarded and held, and a correction replaces them all.
+- A correction for a station and time that the ring doesn't hold is forwarded and held.
+- A full ring evicts before it adds, so even a report that's older than all the others is held until the next eviction. Among equally old entries, the station whose name sorts first goes first.
+- The ring, the key and the backlog are only in memory. After a restart or an eviction, a copy is forwarded again.
+- A report that finds the backlog full is counted as dropped and logged. It isn't remembered, so a later copy is forwarded.
+- The collector retries an unreachable pipeline at least every 2 seconds, plus the time that each try takes, and waits for a slow one as long as it needs.
+- The pipeline acknowledges nothing, and whatever it sends is ignored. Lines that were in transit when a connection broke are lost, uncounted, rather than sent twice.
+- On SIGTERM or SIGINT, the backlog gets 4 seconds to empty. If reports are left, their number is logged and the exit code is 1. A bad option exits with 2.
+- The log shows the first 1,000 bytes of a report, and the first 80 of a malformed datagram. If its reader falls far behind, lines are dropped, but the totals stay exact.
