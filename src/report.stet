@@ -52,7 +52,7 @@ pub fn parse(datagram: [u8], now: Moment) -> Report fails Malformed {
   (time_word, content) = first_word(after_station)
   kind = parse_kind(kind_word) else fail :bad_kind
   if not is_station(station) { fail :bad_station }
-  observed_at = time.parse(time_word) else fail :bad_time
+  observed_at = parse_time(time_word) else fail :bad_time
   if observed_at - now > max_time_ahead { fail :future_time }
   if content.is_blank() { fail :no_content }
   Report { kind, observation: Observation { time: observed_at, station }, content, line }
@@ -77,4 +77,11 @@ table parse_kind(word: Str) -> Kind? {
 fn is_station(word: Str) -> Bool {
   1 <= word.size <= max_station_size
     and word.bytes.all(b => b.is_letter() or b.is_digit() or b is '-' | '_' | '.')
+}
+
+// `time.parse` also takes the offsets +01 and +0100, which RFC 3339 doesn't. With those, a time
+// that a stray space had cut short would pass for a whole one.
+fn parse_time(word: Str) -> Moment? {
+  has_whole_offset = word.ends_with("Z") or word.ends_with("z") or word.get(word.size - 3) == ':'
+  if has_whole_offset { time.parse(word) } else { none }
 }

@@ -21,6 +21,58 @@ test "a time is the same observation however it's written" {
     == parse_today(sample).observation
 }
 
+// The first five are RFC 3339's own examples. The answers are microseconds since 1970.
+test micros_of {
+  "1985-04-12T23:20:50.52Z"           => 482_196_050_520_000
+  "1996-12-19T16:39:57-08:00"         => 851_042_397_000_000
+  "1990-12-31T23:59:60Z"              => 662_688_000_000_000
+  "1990-12-31T15:59:60-08:00"         => 662_688_000_000_000
+  "1937-01-01T12:00:27.87+00:20"      => -1_041_337_172_130_000
+  "1970-01-01t00:00:01z"              => 1_000_000
+  "1970-01-01T00:00:00-00:00"         => 0
+  "1970-01-01T23:59:00+23:59"         => 0
+  "1970-01-01T00:00:00.000001999999Z" => 1
+  "2000-02-29T00:00:00Z"              => 951_782_400_000_000
+}
+
+fn micros_of(word: Str) -> Int { parse_today("OBS A {word} x").observation.time.micros() }
+
+test "an offset has hours, a colon and minutes" {
+  offset = each("", "+01", "-06", "+0100", "-0600", "+1:00", "+01:0", "+01:", "01:00", "+01:00:00")
+  expect parse_today("OBS A 2027-01-06T01:01:00{each("", ".5")}{offset} t=1") fails :bad_time
+}
+
+test "a time that isn't RFC 3339 is refused" {
+  word = each(
+    "2027-01-06",
+    "2027-01-06T01:01Z",
+    "20270106T010100Z",
+    "2027-1-06T01:01:00Z",
+    "+2027-01-06T01:01:00Z",
+    "2027-01-06_01:01:00Z",
+    "2027-01-06T01:01:00.Z",
+    "2027-01-06T01:01:00,5Z",
+    "2027-01-06T01:01:00ZZ",
+    "2026-13-06T01:01:00Z",
+    "2027-01-00T01:01:00Z",
+    "1900-02-29T01:01:00Z",
+    "2027-01-06T24:00:00Z",
+    "2027-01-06T01:60:00Z",
+    "2027-01-06T01:01:60Z",
+    "2027-01-06T01:01:00+24:00",
+    "2027-01-06T01:01:00+01:60",
+  )
+  expect parse_today("OBS A {word} t=1") fails :bad_time
+}
+
+test "a time that a stray space cuts short is refused" {
+  word = each("2027-01-06T01:01:00-06:00", "2027-01-06T01:01:00.25Z")
+  cut = each(1..word.size)
+  expect parse_today("OBS A {word[..cut]} {word[cut..]} t=1") fails :bad_time
+}
+
+expect parse_today("OBS A 2027-01-06T01:01:00-06 :00 t=1") fails :bad_time
+
 test "a malformed datagram is refused with its reason" {
   expect parse_today("") fails :bad_kind
   expect parse_today("obs EGLL 2027-01-07T07:50:00Z x") fails :bad_kind
