@@ -20,7 +20,7 @@ Rules 2 and 4 give way only when the backlog is full, as below.
 - Two reports are identical if they have the same kind, station, instant (to the microsecond) and content. Case matters, and the sender's address, the time's spelling and the line ending don't. So a correction with its original's content is still forwarded.
 - Different originals for one station and time are all forwarded and held, and a correction replaces them all.
 - A correction for a station and time that the ring doesn't hold is forwarded and held.
-- A full ring evicts before it adds, so even a report that's older than all the others is held until the next eviction. Among equally old entries, the station whose name sorts first goes first.
+- A full ring evicts before it adds, so even a report that's older than all the others is held until the next eviction. Among equally old entries, the station whose name sorts first, byte by byte, goes first. Among one station's different originals for that time, any one may go.
 - The ring, the key and the backlog are only in memory. After a restart or an eviction, a copy is forwarded again.
 - A report that finds the backlog full is counted as dropped and logged. It isn't remembered, so a later copy is forwarded.
 - The collector retries an unreachable pipeline at least every 2 seconds, plus the time that each try takes, and waits for a slow one as long as it needs.

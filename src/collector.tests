@@ -20,8 +20,8 @@ fn Sent.is_about(self, other: Sent) -> Bool {
 
 type Model { capacity: Int, held: List<Sent> = [], totals: Totals = Totals {} }
 
-// Returns whether the report is forwarded. `was_kept` settles which of the equally old reports is
-// evicted, since the spec leaves that open.
+// Returns whether the report is forwarded. `was_kept` only settles which of several originals for
+// one station and time is evicted, since NOTES.md leaves that open.
 fn Model.receive(edit self, sent: Sent, has_room: Bool, was_kept: fn(Sent) -> Bool) -> Bool {
   if @held.has(sent) {
     @totals.duplicates += 1
@@ -44,8 +44,8 @@ fn Model.receive(edit self, sent: Sent, has_room: Bool, was_kept: fn(Sent) -> Bo
   }
 
   if @held.size == @capacity {
-    oldest = @held.find_min_by(other => (other.minute, was_kept(other))) else panic("it's full")
-    _ = @held.remove(oldest)
+    oldest = @held.find_min_by(other => (other.minute, other.station.name, was_kept(other)))
+    _ = @held.remove(oldest else panic("it's full"))
   }
 
   @held.push(sent)

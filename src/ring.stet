@@ -42,12 +42,17 @@ pub spec fn Ring.has_added(self, entry: Entry, was: Ring) -> Bool {
   }
 }
 
-// What `entry` doesn't replace is still there, unless the ring is full and nothing was older.
+// The order of eviction is spelled out, so that it doesn't rest on the order of Entry's fields.
+spec fn goes_no_later(a: Observation, b: Observation) -> Bool {
+  a.time < b.time or (a.time == b.time and a.station <= b.station)
+}
+
+// What `entry` doesn't replace is still there, unless the ring is full and it was the first to go.
 pub spec fn Ring.has_evicted_only_oldest(self, entry: Entry, was: Ring) -> Bool {
   every gone in was.held.entries() {
     if not @holds(gone.key) and not replaces(entry, gone.key) {
       @held.size == @capacity and every row in was.held.entries() {
-        gone.key.observation.time <= row.key.observation.time
+        goes_no_later(gone.key.observation, row.key.observation)
       }
     }
   }

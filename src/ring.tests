@@ -9,7 +9,10 @@ fn correction_at(minute: u8, fingerprint: u64 = 0) -> Entry {
 
 fn ring_of(capacity: Capacity, entries: [Entry]) -> Ring {
   var ring = Ring.new(capacity)
-  for entry in entries { ring.remember(entry) }
+  for entry in entries {
+    if ring.judge(entry) is :fresh { ring.remember(entry) }
+  }
+
   ring
 }
 
@@ -24,6 +27,15 @@ test "only the same station, time and fingerprint make a duplicate" {
 test "eviction goes by observation time, and not by arrival or station" {
   ring = ring_of(3, [entry_at(5, "A"), entry_at(1, "Z"), entry_at(3, "B"), entry_at(4, "C")])
   expect ring.held.keys() == [entry_at(3, "B"), entry_at(4, "C"), entry_at(5, "A")]
+}
+
+test "among equally old entries, the station whose name sorts first is evicted" {
+  // Names sort by their bytes, so capitals come first, and S10 is before S9.
+  (first, second) = each(("A", "B"), ("A", "AA"), ("Z", "a"), ("S10", "S9"))
+  evicted = Entry { ..entry_at(1, first, u64.max_value()), is_correction: each(false, true) }
+  kept = entry_at(1, second)
+  arrivals = each([evicted, kept, entry_at(2)], [kept, evicted, entry_at(2)])
+  expect ring_of(2, arrivals).held.keys() == [kept, entry_at(2)]
 }
 
 test "a report that's older than all in a full ring is held, and is the next to go" {
