@@ -94,10 +94,22 @@ test "a report can't hide a second line or a terminal's escape" {
   expect parse_today("{sample}\n\n") fails :not_text
 }
 
+test "content keeps its spaces and its case, and may be in any script" {
+  content = each(" Temp=7.5  wind=0 ", "気温=7.5", "COR EGKK 2027-01-07T07:50:00Z x")
+  expect parse_today("OBS a-Z_0.9 2027-01-07T07:50:00Z {content}\r\n").content == content
+}
+
+test "content that's invisible, or that changes the text's direction, is refused" {
+  head = "OBS EGLL 2027-01-07T07:50:00Z"
+  expect parse_today("{head} \u{a0}\u{200b}") fails :no_content
+  expect parse_today("{head} temp=\u{202e}5.7") fails :not_text
+}
+
 test "a datagram may have 4,096 bytes, and a station's name 64" {
   longest = sample.pad_end(4096 + sample.char_count() - sample.size, 'x')
   expect parse_today(longest).line.size == 4096
   expect parse_today("{longest}x") fails :too_long
+  expect parse_today("{longest}\n") fails :too_long
 
   expect parse_today("OBS {"A".repeat(64)} 2027-01-07T07:50:00Z x").observation.station.size == 64
   expect parse_today("OBS {"A".repeat(65)} 2027-01-07T07:50:00Z x") fails :bad_station
