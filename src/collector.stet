@@ -51,6 +51,9 @@ pub fn Collector.receive(edit self, datagram: [u8], sender: Str, now: Moment) {
 
   claim pipeline.forward returned true or identical(@ring, old @ring)
 
+  // Under another key, no copy would match its entry.
+  claim identical(@key, old @key)
+
   received = report.parse(datagram, now) catch reason {
     @totals.malformed += 1
     return log_malformed(datagram, sender, reason, @totals.malformed)
@@ -86,6 +89,7 @@ pub fn Collector.receive(edit self, datagram: [u8], sender: Str, now: Moment) {
 fn Collector.entry_for(self, received: report.Report) -> Entry {
   claim result.observation == received.observation
   claim result.is_correction == (received.kind is :correction)
+  claim result.fingerprint == @key.fingerprint(received)
 
   Entry {
     observation: received.observation,
