@@ -1,7 +1,10 @@
 // Decides what becomes of each datagram, and counts and logs it.
+part harms
+
 import logging
 import ./fingerprint { SecretKey }
 import ./pipeline
+import ./protocol
 import ./report
 import ./ring { Capacity, Entry, Ring }
 
@@ -17,9 +20,20 @@ pub data Totals {
   dropped: Int = 0,  // found the backlog full
 }
 
+spec fn Totals.datagrams(self) -> Int {
+  @forwarded + @duplicates + @superseded + @malformed + @dropped
+}
+
+spec fn one_if(is_so: Bool) -> Int {
+  if is_so { 1 } else { 0 }
+}
+
 pub type Collector { key: SecretKey, ring: Ring, pub readonly totals: Totals }
 
 pub fn Collector.new(key: SecretKey, capacity: Capacity) -> Collector {
+  claim result.ring.capacity == capacity and result.totals == Totals {}
+  claim every entry: Entry { not result.ring.holds(entry) }
+
   Collector { key, ring: Ring.new(capacity), totals: Totals {} }
 }
 
@@ -32,6 +46,12 @@ pub fn Collector.receive(edit self, datagram: [u8], sender: Str, now: Moment) {
   claim report.parse(datagram, now) called
   claim @totals.malformed == old @totals.malformed + if report.parse failed _ { 1 } else { 0 }
   claim after report.parse(_, _) failed _ { logging.log called and pipeline.forward never called }
+
+  // Whether it's malformed, and what's forwarded, follow from its bytes.
+  claim (report.parse failed _) == not protocol.is_well_formed(datagram, now)
+  claim before pipeline.forward(line) {
+    protocol.is_well_formed(datagram, now) and line == protocol.line_of(datagram)
+  }
 
   // A report is forwarded exactly when the ring holds neither it nor its correction.
   claim every report.parse(_, _) returned parsed {
@@ -53,6 +73,21 @@ pub fn Collector.receive(edit self, datagram: [u8], sender: Str, now: Moment) {
 
   // Under another key, no copy would match its entry.
   claim identical(@key, old @key)
+
+  // Only an original that's forwarded goes unlogged.
+  claim logging.log called
+    or (pipeline.forward returned true and protocol.fields_of(datagram).kind == "OBS")
+
+  // Each datagram is counted once, under what became of it.
+  claim @totals.datagrams() == (old @totals).datagrams() + 1
+  claim @totals.forwarded == old @totals.forwarded + one_if(pipeline.forward returned true)
+  claim @totals.dropped == old @totals.dropped + one_if(pipeline.forward returned false)
+  claim @totals.corrections
+    == old @totals.corrections
+      + one_if(pipeline.forward returned true and protocol.fields_of(datagram).kind == "COR")
+  claim @totals.duplicates
+    == old @totals.duplicates
+      + one_if(any report.parse(_, _) returned parsed { (old @ring).holds(@entry_for(parsed)) })
 
   received = report.parse(datagram, now) catch reason {
     @totals.malformed += 1
