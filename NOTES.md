@@ -27,3 +27,4 @@ Rules 2 and 4 give way only when the backlog is full, as below.
 - The pipeline acknowledges nothing, and whatever it sends is ignored. Lines that were in transit when a connection broke are lost, uncounted, rather than sent twice.
 - On SIGTERM or SIGINT, the backlog gets 4 seconds to empty. If reports are left, their number is logged and the exit code is 1. A bad option exits with 2.
 - The log shows the first 1,000 bytes of a report, and the first 80 of a malformed datagram. If its reader falls far behind, lines are dropped, but the totals stay exact.
+- At shutdown, the log's reader gets 5 seconds to catch up, so that the log can end with the totals. If it doesn't, or has gone, the totals and the number left unsent are printed on standard output. A stuck reader delays the exit by about 10 seconds, and doesn't change its code.

@@ -147,13 +147,13 @@ fn log_malformed(datagram: [u8], sender: Str, reason: report.Malformed, count: I
   )
 }
 
-pub fn Totals.log(self) {
-  logging.log(:info, "totals", numbers: [
+pub fn Totals.by_name(self) -> List<(LogLine, Int)> {
+  [
     ("forwarded", @forwarded),
     ("corrections", @corrections),
     ("duplicates", @duplicates),
     ("superseded", @superseded),
     ("malformed", @malformed),
     ("dropped", @dropped),
-  ])
+  ]
 }

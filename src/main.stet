@@ -15,6 +15,7 @@ import ./collector { Collector }
 import ./fingerprint { SecretKey }
 import ./pipeline { Backlog }
 import ./ring { Capacity }
+import ./summary
 
 // No report gets past the collector's rules.
 claim never uses pipeline.forward except [Collector.receive]
@@ -77,11 +78,7 @@ fn main() -> u8 {
   with Backlog = pipeline.new_backlog(options.backlog) {
     (was_told_to_stop, unsent) =
       tasks.race(() => collect(socket, edit collector), () => pipeline.deliver(options.forward))
-    collector.totals.log()
-    if unsent > 0 {
-      logging.log(:error, "reports were left unsent", numbers: [("count", unsent)])
-    }
-
+    summary.publish(collector.totals, unsent)
     if was_told_to_stop and unsent == 0 { 0 } else { 1 }
   }
 }

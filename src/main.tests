@@ -168,6 +168,7 @@ test "a shutdown that can't deliver the backlog says so, and fails" {
     since = checkpoint()
     send_sigterm()
     expect since.was_logged("reports were left unsent count=2")
+    expect since.log_lines().last() is some(line) and line.contains("totals forwarded=2")
     expect since.exit_codes() == [1] and checkpoint().at - since.at < 5000
   })
 }
