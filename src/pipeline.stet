@@ -10,6 +10,10 @@ import tasks
 
 const max_retry_delay = 2s
 
+// A pipeline may stop reading until its own replies are read. So the wait for a line, and for room
+// to write it, are each interrupted this often to discard them.
+const discard_interval = 100ms
+
 pub shared port Backlog = queue.Queue<Text> { handle }
 
 pub fn new_backlog(capacity: Size) -> queue.Queue<Text> { queue.Queue<Text>.new(capacity) }
@@ -26,12 +30,23 @@ pub fn close_backlog() { queue.close(backlog) }
 // lines weren't sent.
 pub fn deliver(peer: settings.Peer) -> Int {
   var connection: net.Conn? = none
-  while queue.pop(backlog) is :ok(line) {
+  while next_line(edit connection) is some(line) {
     if not send_with_retries(edit connection, peer, line) { return 1 + queue.drain(backlog).size }
   }
 
   if connection is some(open) { hang_up(open) }
   queue.drain(backlog).size
+}
+
+// Returns none once the backlog is closed and empty, or the task is canceled.
+fn next_line(edit connection: net.Conn?) -> Text? {
+  loop {
+    match tasks.limit_waits(discard_interval, () => queue.pop(backlog)) {
+      :ok(line) => return line
+      :not_yet if not tasks.is_canceled() => drop_if_ended(edit connection)
+      :not_yet | :done => return none
+    }
+  }
 }
 
 // Returns false if it was canceled first.
@@ -59,14 +74,25 @@ fn send_with_retries(edit connection: net.Conn?, peer: settings.Peer, line: Str)
 // If this fails, the line's ending wasn't sent, so sending the line again doesn't repeat it.
 fn send(edit connection: net.Conn?, peer: settings.Peer, line: Str) {
   // A write to a connection that the pipeline has closed would succeed, and the line would be lost.
-  if connection is some(open) and has_ended(open) { connection = none }
+  drop_if_ended(edit connection)
   if connection is none { connection = net.connect(peer.host, peer.port) }
   open = connection else panic("it has just connected")
 
   // A slow pipeline gets as long as it needs. On a second connection, a correction could overtake
   // its original.
-  (_, sent_size) = net.write_counted(open, line, forever)
-  if sent_size < line.size { fail error.other("the connection broke") }
+  var rest = line.bytes
+  loop {
+    (ending, sent_size) = net.write_counted(open, rest, discard_interval)
+    rest = rest[sent_size..]
+    if rest.is_empty() { return }
+
+    is_only_stalled = ending is :timed_out and not tasks.is_canceled() and not has_ended(open)
+    if not is_only_stalled { fail error.other("the connection broke") }
+  }
+}
+
+fn drop_if_ended(edit connection: net.Conn?) {
+  if connection is some(open) and has_ended(open) { connection = none }
 }
 
 // Discards whatever the pipeline has sent, to see whether the end of its stream follows.

@@ -1,5 +1,6 @@
 // In these tests, test_peers plays a pipeline that misbehaves.
 import fake_net
+import streams
 import test_peers { PeerEvent, Server, Step, with_peers }
 
 with fake_net, Backlog = new_backlog(1000)
@@ -83,4 +84,32 @@ test "a line whose write is broken off is sent again, whole" {
   })
 
   expect received == [line]
+}
+
+test "a pipeline that won't read until its replies are read still gets every line" {
+  // By the time that it replies, the collector is either idle, or waiting for room to write.
+  lines = List.filled_by(each(1, 100), i => "{i}".pad_end(4000, 'x'))
+  listener = net.listen("127.0.0.1", 9000)
+  peer = settings.parse_peer("127.0.0.1:9000") else panic("that's an address")
+  for line in lines { expect forward(line) }
+
+  (unsent, received) =
+    tasks.all(() => deliver(peer), () => read_after_replying(listener, lines.size))
+  expect unsent == 0
+  expect received == lines
+}
+
+fn read_after_replying(listener: net.Conn, count: Int) -> List<Text> {
+  :ok(connection) = listener.next_client() else panic("the collector didn't connect")
+  _ = tasks.sleep(1s)
+  replies = "ok\n".repeat(100_000)  // more than the simulated connection buffers
+  expect net.write_counted(connection, replies, 1m).1 == replies.size
+
+  var reader = streams.LineReader.new(4096), lines = List<Text>()
+  while lines.size < count and connection.next_line(edit reader) {
+    lines.push(reader.line().utf8_lossy())
+  }
+
+  close_backlog()
+  lines
 }
