@@ -19,6 +19,11 @@ import ./summary
 
 // No report gets past the collector's rules.
 claim never uses pipeline.forward except [Collector.receive]
+claim never uses Backlog except [pipeline.forward, pipeline.close_backlog, pipeline.deliver]
+
+// Nothing is sent to a station.
+claim never uses Udp.reply
+claim never uses Udp.send
 
 // No datagram is larger. With a smaller limit, a long one would be dropped before it was counted.
 const max_udp_size = 65_536

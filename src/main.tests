@@ -143,6 +143,41 @@ test "reports wait for the pipeline, as far as the backlog has room" {
   })
 }
 
+test "a pipeline that has been down for long is tried again within 2 seconds" {
+  with_collector(() => {
+    send("a", heathrow)
+    wait(each(1m, 61s, 10m), jumps: 10_000)
+    start_pipeline()
+    expect write_bytes("pipeline", "", 2100ms).bytes() == "{heathrow}\n".bytes
+  })
+}
+
+test "after a restart, a copy is forwarded again" {
+  with_collector(() => {
+    start_pipeline()
+    send("a", heathrow)
+    expect forwarded() == [heathrow]
+    send_sigterm()
+    scenarios.close("pipeline")
+    scenarios.start([])
+    start_pipeline()
+    send("a", heathrow)
+    expect forwarded() == [heathrow]
+  })
+}
+
+test "a bad option exits with 2" {
+  scenarios.run(main, autostart: false, () => {
+    options = each(
+      "--listen 127.0.0.1:8090",
+      "--listen 127.0.0.1:8090 --forward nowhere",
+      "--listen 127.0.0.1:8090 --forward 127.0.0.1:9000 --capacity 0",
+      "--listen 127.0.0.1:8090 --forward 127.0.0.1:9000 --backlog 0",
+    )
+    expect scenarios.run_command(options).exit_code == 2
+  })
+}
+
 test "a shutdown delivers the backlog" {
   with_collector(() => {
     since = checkpoint()
@@ -169,6 +204,6 @@ test "a shutdown that can't deliver the backlog says so, and fails" {
     send_sigterm()
     expect since.was_logged("reports were left unsent count=2")
     expect since.log_lines().last() is some(line) and line.contains("totals forwarded=2")
-    expect since.exit_codes() == [1] and checkpoint().at - since.at < 5000
+    expect since.exit_codes() == [1] and 4000 <= checkpoint().at - since.at < 5000
   })
 }

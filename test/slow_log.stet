@@ -74,11 +74,11 @@ fn check(program: Str, port: net.Port, reader: Reader) {
   if read_to_end(output) != expected { panic("standard output had the wrong lines") }
 }
 
-// The totals have nowhere to go, but that's no reason to hang, or to fail.
+// The totals have nowhere to go, but that's no reason to hang, or to fail. This one gets SIGINT.
 fn check_one_stuck_pipe(program: Str, port: net.Port) {
   server = start(program, port, :same_as_output)
   flood(port)
-  if exec.stop(server, :term, 30s) is not :exited(0) { panic("the collector didn't stop cleanly") }
+  if exec.stop(server, :int, 30s) is not :exited(0) { panic("the collector didn't stop cleanly") }
 }
 
 fn main() {
