@@ -25,7 +25,7 @@ pub spec fn is_plain_text(line: [u8]) -> Bool {
   is_utf8(line) and every n in utf8_chars(line) { not is_control(n) }
 }
 
-pub spec fn is_control(n: Int) -> Bool {
+spec fn is_control(n: Int) -> Bool {
   n is 0..=0x1f | 0x7f..=0x9f
     or n is 0x2028 | 0x2029  // the line and paragraph separators
     or n is 0x61c | 0x200e | 0x200f | 0x202a..=0x202e | 0x2066..=0x2069  // marks of direction
@@ -79,12 +79,13 @@ pub proof fn valid_fields_are_found(fields: Fields, now: Moment) {
   claim is_well_formed(fields.datagram(), now)
 
   line = fields.line()
-  prove line.size > 0
   has_no_line_break_at_end(line)
   prove line_of(line + fields.ending) == line
   after_station = fields.time + " " + fields.content
   after_kind = fields.station + " " + after_station
   prove line == fields.kind + " " + after_kind
+
+  // None of the first three fields has a space, so each ends at the next one.
   splits_at_space(fields.kind, after_kind)
   splits_at_space(fields.station, after_station)
   splits_at_space(fields.time, fields.content)
@@ -92,32 +93,16 @@ pub proof fn valid_fields_are_found(fields: Fields, now: Moment) {
 
 // The lemmas below only serve other proofs.
 
-pub proof fn fields_make_up(datagram: [u8]) {
-  claim if fields_of(datagram).content.size > 0 {
-    fields_of(datagram).line() == line_of(datagram) and fields_of(datagram).datagram() == datagram
-  }
-}
-
 proof fn splits_at_space(word: [u8], rest: [u8]) {
   require not word.has(' ')
 
   claim before_space(word + " " + rest) == word and after_space(word + " " + rest) == rest
-
-  prove (word + " " + rest)[word.size] == ' '
-  prove (word + " " + rest).find(' ') == word.size
 }
 
 proof fn has_no_line_break_at_end(line: [u8]) {
   require is_plain_text(line), line.size > 0
 
   claim line[line.size - 1] != '\n' and line[line.size - 1] != '\r'
-
-  at = line.size - 1
-  if line[at] < 128 {
-    utf8_chars_cut(line, at)
-    prove utf8_chars(line[at..]) == [Int(line[at])]
-    prove utf8_chars(line).has(Int(line[at]))
-  }
 }
 
 pub proof fn chars_are_code_points(text: Str) {
@@ -126,11 +111,7 @@ pub proof fn chars_are_code_points(text: Str) {
 
   if text.size > 0 {
     width = utf8_width(text[0])
-    prove utf8_whole(text, 0)
-    prove is_utf8(text.bytes[width..])
     rest = text.bytes[width..].utf8() else return
     chars_are_code_points(rest)
-    prove text.chars.remaining()[1..] == rest.chars.remaining()
-    prove Int(text.chars.remaining()[0]) == utf8_point(text, 0)
   }
 }

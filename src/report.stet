@@ -52,7 +52,6 @@ pub fn parse(datagram: [u8], now: Moment) -> Report fails Malformed {
   claim if succeeds { not result.line.chars.any(c => c is '\n' | '\r') }
   claim if succeeds { result.observation.time - now <= 24h }
 
-  proof protocol.fields_make_up(datagram)
   if datagram.size > max_datagram_size { fail :too_long }
   line = without_line_ending(datagram).utf8() else fail :not_text
   if has_control_character(line) { fail :not_text }
@@ -78,11 +77,7 @@ fn without_line_ending(datagram: [u8]) -> [u8] {
 fn has_control_character(line: Str) -> Bool {
   claim result == not protocol.is_plain_text(line)
 
-  spec chars = line.chars.remaining()
   proof protocol.chars_are_code_points(line)
-  prove every i in 0..chars.size {
-    chars[i].is_unsafe_to_print() == protocol.is_control(utf8_chars(line)[i])
-  }
 
   line.chars.any(c => c.is_unsafe_to_print())
 }
