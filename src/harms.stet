@@ -44,6 +44,9 @@ pub fn send_after_another(
 ) -> Totals {
   proved require not are_of_one_observation(other, mine)
   claim result.duplicates == 0 and result.superseded == 0
+  claim if protocol.is_well_formed(other, now) and protocol.is_well_formed(mine, now) {
+    result.forwarded + result.dropped == 2
+  }
 
   var collector = Collector.new(key, capacity)
   collector.receive(other, "forger", now)
