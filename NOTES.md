@@ -18,6 +18,7 @@ Rules 2 and 4 give way only when the backlog is full, as below.
 
 ## Other rules
 - Two reports are identical if they have the same kind, station, instant (to the microsecond) and content. Case matters, and the sender's address, the time's spelling and the line ending don't. So a correction with its original's content is still forwarded.
+- A leap second is accepted at the end of June 30 or December 31 in UTC, and counts as the next second. A time that falls before the year 0 in UTC is malformed.
 - Different originals for one station and time are all forwarded and held, and a correction replaces them all.
 - A correction for a station and time that the ring doesn't hold is forwarded and held.
 - A full ring evicts before it adds, so even a report that's older than all the others is held until the next eviction. Among equally old entries, the station whose name sorts first, byte by byte, goes first. Among one station's different originals for that time, any one may go.
@@ -26,5 +27,5 @@ Rules 2 and 4 give way only when the backlog is full, as below.
 - The collector retries an unreachable pipeline at least every 2 seconds, plus the time that each try takes, and waits for a slow one as long as it needs.
 - The pipeline acknowledges nothing, and whatever it sends is ignored. Lines that were in transit when a connection broke are lost, uncounted, rather than sent twice.
 - On SIGTERM or SIGINT, the backlog gets 4 seconds to empty. If reports are left, their number is logged and the exit code is 1. A bad option exits with 2.
-- The log shows the first 1,000 bytes of a report, and the first 80 of a malformed datagram. If its reader falls far behind, lines are dropped, but the totals stay exact.
+- The log shows the first 1,000 bytes of a report, and the first 80 of a malformed datagram. If its reader falls far behind, lines are dropped, but the totals stay exact. A terminal that has stopped reading also holds up the collector, so datagrams can be lost at the socket, uncounted.
 - At shutdown, the log's reader gets 5 seconds to catch up, so that the log can end with the totals. If it doesn't, or has gone, the totals and the number left unsent are printed on standard output. A stuck reader delays the exit by about 10 seconds, and doesn't change its code.

@@ -20,16 +20,16 @@ send 'static'                                  # counted as malformed
 sleep 1; kill $!; wait
 ```
 
-`--capacity` is how many reports the ring remembers, at about 100 bytes each. `--backlog` is how many may wait while the pipeline is slow or down. Both are 100,000 by default. The log goes to standard error, and ends with the totals.
+`--capacity` is how many reports the ring remembers, at about 100 bytes each. `--backlog` is how many may wait while the pipeline is slow or down. Both are 100,000 by default. The log goes to standard error, and ends with the totals. If its reader is stuck or gone by then, they're printed on standard output.
 
 ## Reports
-Each datagram is one line of UTF-8, of at most 4,096 bytes, with no control characters but an optional line ending. It has four fields, with one space between them:
+Each datagram is one line of UTF-8, of at most 4,096 bytes, including an optional LF or CR LF. It has no other control characters, line separators or marks that change the text's direction. It has four fields, with one space between them:
 
 | Field | What it is |
 |-|-|
 | kind | `OBS`, or `COR` for a correction |
 | station | 1 to 64 ASCII letters, digits, `-`, `_` or `.` |
-| time | the observation time in RFC 3339, at most 24 hours ahead |
+| time | the observation time in RFC 3339, with a `T`, and with `Z` or an offset such as `+01:00`. It's at most 24 hours ahead |
 | content | the rest of the line, which isn't interpreted but can't be blank |
 
 The pipeline gets each forwarded report as the station wrote it, in order, followed by LF. It has to keep its side of the connection open, and discard a last line that has no LF.
@@ -37,18 +37,32 @@ The pipeline gets each forwarded report as the station wrote it, in order, follo
 Stations get no replies and aren't authenticated. The secret key stops a forger from getting a real report taken for a duplicate, but anyone who can reach the port can send a correction, so keep it on the stations' own network.
 
 ## What's proved
+Of a datagram's bytes (src/protocol.stet has the definition, and takes RFC 3339's from Stet's library):
+- A datagram is accepted exactly when it's a report as described above. Its kind, station, time and content are then the ones that it spells. No datagram makes the parser panic.
+- A fingerprint is the SipHash of the time, the station and the content. Two reports give it the same input exactly when those three are the same. The key is 16 random bytes, and no datagram changes it.
+
 For every datagram, and every state of the ring:
 - A report is offered to the pipeline's backlog exactly when the ring holds neither that report nor, if it's an original, a correction for its station and time. It's offered once, as the station wrote it, and as a single line.
 - If the backlog takes it, the ring then holds it. Otherwise the ring is unchanged.
 - A correction replaces all that the ring held for its station and time.
-- The ring never exceeds its capacity. Apart from that replacement, an entry leaves only when the ring is full and no entry has an older observation time.
-- A datagram that the parser refuses is counted, passed to the log, and never forwarded.
-- No datagram makes the parser panic.
+- The ring never exceeds its capacity. Apart from that replacement, an entry leaves only when the ring is full, no entry has an older observation time, and none that's as old has a station whose name sorts earlier.
+- A malformed datagram is never forwarded.
+- Each datagram is counted once, as forwarded, duplicate, superseded, malformed or dropped, and the count of forwarded corrections is exact. Something is passed to the log for each, unless it's an original that's forwarded.
 
-In those, "that report" means one with the same kind, station, time and fingerprint. Two different reports for one station and time have a 1 in 2^64 chance of the same fingerprint.
+Of two datagrams in a row (src/harms.stet):
+- If the backlog takes a report, a copy that comes next isn't forwarded. If it takes a correction, nor is an original for that station and time.
+- In a new collector, a report about one station and time doesn't get the next absorbed if that's about another, even with the same fingerprint.
+
+The compiler also checks that only the code that applies those rules adds to the backlog, and that nothing calls `Udp.reply` or `Udp.send`.
+
+### Where the proofs stop
+- "That report" means one with the same kind, station, time and fingerprint. Two different reports for one station and time have a 1 in 2^64 chance of the same fingerprint, if SipHash is as good as it's thought to be.
+- They begin when the collector is handed a datagram and the time, and end when a line is handed to the backlog or the log.
 
 ## What's only tested
-- Which datagrams are malformed, how the fields are read, and what goes into a fingerprint.
-- The other totals, and the log's wording. The collector's decisions and totals are compared with a plain model.
-- Delivery from the backlog: to a pipeline that's down, stalls, closes or resets, and at shutdown.
+- That main hands over each datagram, and uses its options.
+- Which reason is given for a malformed datagram, and what the log says. The collector's decisions, totals and log lines are compared with a plain model. That has no key, so those lines show neither the key nor a fingerprint.
+- The backlog's size and order, and delivery from it: to a pipeline that's down, stalls, closes, resets or waits for its replies to be read, and at shutdown.
+- The exit codes, and that a restart forgets the ring.
 - The built program on real sockets, with 120,000 reports sent three times each, and the largest datagrams.
+- The built program with a log whose reader resumes late, stays stuck or hangs up: it goes on forwarding, exits, and gives exact totals.

@@ -65,6 +65,8 @@ test "a time that isn't RFC 3339 is refused" {
   expect parse_today("OBS A {word} t=1") fails :bad_time
 }
 
+expect parse_today("OBS A 0000-01-01T00:00:00+00:01 t=1") fails :bad_time
+
 test "a time that a stray space cuts short is refused" {
   word = each("2027-01-06T01:01:00-06:00", "2027-01-06T01:01:00.25Z")
   cut = each(1..word.size)
