@@ -113,3 +113,34 @@ fn read_after_replying(listener: net.Conn, count: Int) -> List<Text> {
   close_backlog()
   lines
 }
+
+// Replies to each line and then works on it for `work`, as a plain server would. It stops at the
+// end of the stream, or when a reply can't be sent. Returns the lines that it read.
+fn read_and_reply(listener: net.Conn, work: Duration) -> List<Text> {
+  :ok(connection) = listener.next_client() else panic("the collector didn't connect")
+  var reader = streams.LineReader.new(4096), lines = List<Text>()
+  {
+    while connection.next_line(edit reader) {
+      lines.push(reader.line().utf8_lossy())
+      connection.add("ok\n")
+      _ = tasks.sleep(work)
+    }
+  } catch _ {}
+
+  lines
+}
+
+test "a pipeline that replies, and is 2 seconds behind at shutdown, gets every line" {
+  lines = List.filled_by(20, i => "{i}")
+  listener = net.listen("127.0.0.1", 9000)
+  peer = settings.parse_peer("127.0.0.1:9000") else panic("that's an address")
+  for line in lines { expect forward(line) }
+  close_backlog()
+
+  (unsent, received) = tasks.all(
+    () => tasks.limit_waits(4s, () => deliver(peer)),
+    () => read_and_reply(listener, 100ms),
+  )
+  expect unsent == 0
+  expect received == lines
+}
