@@ -1,6 +1,7 @@
 // In these tests, test_peers plays a pipeline that misbehaves.
 import fake_net
 import streams
+import system { FakeLog }
 import test_peers { PeerEvent, Server, Step, with_peers }
 
 with fake_net, Backlog = new_backlog(1000)
@@ -130,17 +131,39 @@ fn read_and_reply(listener: net.Conn, work: Duration) -> List<Text> {
   lines
 }
 
-test "a pipeline that replies, and is 2 seconds behind at shutdown, gets every line" {
-  lines = List.filled_by(20, i => "{i}")
+// Stops with `lines` in the backlog, and allows 4 seconds as main does. Returns how many lines were
+// called unsent, and those that `pipeline` read.
+fn shut_down_with(
+  lines: [Text],
+  pipeline: concurrent fn(net.Conn) -> List<Text>,
+) -> (Int, List<Text>) {
   listener = net.listen("127.0.0.1", 9000)
   peer = settings.parse_peer("127.0.0.1:9000") else panic("that's an address")
   for line in lines { expect forward(line) }
   close_backlog()
+  tasks.all(() => tasks.limit_waits(4s, () => deliver(peer)), () => pipeline(listener))
+}
 
-  (unsent, received) = tasks.all(
-    () => tasks.limit_waits(4s, () => deliver(peer)),
-    () => read_and_reply(listener, 100ms),
-  )
+test "a pipeline that replies, and is 2 seconds behind at shutdown, gets every line" {
+  lines = List.filled_by(20, i => "{i}")
+  (unsent, received) = shut_down_with(lines, listener => read_and_reply(listener, 100ms))
   expect unsent == 0
   expect received == lines
+}
+
+type LineCount = Int where 1 <= it <= 60
+type LineSize = Int where 2 <= it <= 4096
+type WorkMs = Int where 0 <= it <= 300
+
+test "a shutdown loses no line that the pipeline had time for, and none in silence" (
+  count: LineCount,
+  size: LineSize,
+  work_ms: WorkMs,
+) with Log = FakeLog.new() {
+  lines = List.filled_by(count, i => "{i}".pad_end(size, 'x'))
+  (unsent, received) = shut_down_with(lines, listener => read_and_reply(listener, 1ms * work_ms))
+  is_quiet = unsent == 0 and Log.lines.is_empty()
+  expect received == lines[..received.size]
+  if count * work_ms <= 3000 { expect received == lines and is_quiet }
+  if is_quiet { expect received == lines }
 }
