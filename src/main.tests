@@ -196,6 +196,29 @@ test "a shutdown delivers the backlog" {
   })
 }
 
+test "a shutdown waits up to 4 seconds for the pipeline to close" {
+  with_collector(() => {
+    start_pipeline()
+    send("a", heathrow)
+    expect forwarded() == [heathrow]
+    since = checkpoint()
+    delay = each(2s, 10s)
+    (took_ms, _) = tasks.all(
+      () => {
+        send_sigterm()
+        checkpoint().at - since.at
+      },
+      () => {
+        wait(delay)
+        scenarios.close("pipeline")
+      },
+    )
+    expect 0 <= took_ms - min(delay, 4s).ms() < 500
+    expect since.was_logged("it may not have read every report") == (delay > 4s)
+    expect since.exit_codes() == [0]
+  })
+}
+
 test "a shutdown that can't deliver the backlog says so, and fails" {
   with_collector(() => {
     send("a", heathrow)

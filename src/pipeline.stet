@@ -26,8 +26,8 @@ pub fn forward(line: Str) -> Bool { queue.try_put(backlog, "{line}\n") }
 // Lets `deliver` return once it has emptied the backlog.
 pub fn close_backlog() { queue.close(backlog) }
 
-// Sends the backlog's lines until it's closed and empty, or the task is canceled. Returns how many
-// lines weren't sent.
+// Sends the backlog's lines until it's closed and empty and the pipeline has hung up, or the task
+// is canceled. Returns how many lines weren't sent.
 pub fn deliver(peer: settings.Peer) -> Int {
   var connection: net.Conn? = none
   while next_line(edit connection) is some(line) {
@@ -104,12 +104,14 @@ fn has_ended(connection: net.Conn) -> Bool {
   false
 }
 
-// Closing with unread input would reset the connection, and the pipeline could lose the last lines.
+// Waits for the pipeline to close too, or for the task to be canceled. Once this side has gone, a
+// reply would reset the connection, and the pipeline could lose the lines that it has yet to read.
 fn hang_up(connection: net.Conn) {
   Net.shutdown(connection)
-  tasks.limit_waits(1s, () => {
-    while discard_input(connection) {}
-  })
+  while discard_input(connection) {}
+  if tasks.is_canceled() {
+    logging.warn("the pipeline hasn't closed the connection, so it may not have read every report")
+  }
 }
 
 // Waits for input, and returns false if no more will come.

@@ -8,6 +8,7 @@ with fake_net, Backlog = new_backlog(1000)
 
 // Forwards a line each second. Returns the whole lines that the pipeline read, on all of its
 // connections. `react` is the pipeline's script, which is also told whether the event ended a line.
+// The pipeline closes a connection when the collector does.
 fn lines_received(
   lines: [Text],
   server: Server,
@@ -22,7 +23,7 @@ fn lines_received(
     (event, input) => {
       ends_line = input.has('\n')
       while test_peers.read_line(edit input) is some(line) { received.push(line.utf8_lossy()) }
-      react(event, ends_line)
+      if event.kind is :ended { [Step { action: :close }] } else { react(event, ends_line) }
     },
     () => tasks.all(() => forward_slowly(lines), () => deliver(peer)).1,
   )
