@@ -120,7 +120,7 @@ fn read_after_replying(listener: net.Conn, count: Int) -> List<Text> {
 // end of the stream, or when a reply can't be sent. Returns the lines that it read.
 fn read_and_reply(listener: net.Conn, work: Duration) -> List<Text> {
   :ok(connection) = listener.next_client() else panic("the collector didn't connect")
-  var reader = streams.LineReader.new(4096), lines = List<Text>()
+  var reader = streams.LineReader.new(system.no_limit), lines = List<Text>()
   {
     while connection.next_line(edit reader) {
       lines.push(reader.line().utf8_lossy())
@@ -167,4 +167,55 @@ test "a shutdown loses no line that the pipeline had time for, and none in silen
   expect received == lines[..received.size]
   if count * work_ms <= 3000 { expect received == lines and is_quiet }
   if is_quiet { expect received == lines }
+}
+
+type Ending = stalls | closes | resets
+
+// Reads `count` lines, and a second later ends as it's told. Then it reads all that it still can,
+// on that connection or the next. Returns the whole lines that it read.
+fn read_and_break_off(listener: net.Conn, count: Int, size: Int, ending: Ending) -> List<Text> {
+  :ok(first) = listener.next_client() else panic("the collector didn't connect")
+  var input = List<u8>()
+  wanted = count * (size + 1)
+  while input.size < wanted and Net.read(first, edit input, wanted - input.size) is :ok(_) {}
+  _ = tasks.sleep(1s)
+  match ending {
+    :stalls => { _ = tasks.sleep(1m) }
+    :closes => Net.close(first)
+    :resets => net.reset(first)
+  }
+
+  while Net.read(first, edit input, 65_536) is :ok(_) {}
+  if tasks.limit_waits(1m, () => listener.next_client()) is :ok(second) {
+    while Net.read(second, edit input, 65_536) is :ok(_) {}
+  }
+
+  var lines = List<Text>()
+  while test_peers.read_line(edit input) is some(line) { lines.push(line.utf8_lossy()) }
+  lines
+}
+
+test "however the pipeline breaks off, no line is repeated, and none is lost in silence" (
+  count: LineCount,
+  size: LineSize,
+  unread: LineCount,
+  ending: Ending,
+) with Log = FakeLog.new() {
+  lines = List.filled_by(count, i => "{i}".pad_end(size, 'x'))
+  read_first = max(count - unread, 0)
+  (unsent, received) =
+    shut_down_with(lines, listener => read_and_break_off(listener, read_first, size, ending))
+  expect received == lines.filter(line => received.has(line))
+  expect unsent <= count - read_first
+
+  warning = if ending is :stalls {
+    "may not have read every report"
+  } else {
+    "may have lost reports"
+  }
+
+  expect Log.lines.any(line => line.contains(warning))
+
+  // Only what the pipeline's own system has taken can't be counted. The simulated one holds 32 KB.
+  if ending is :stalls { expect (count - read_first - unsent) * (size + 1) <= 32_768 }
 }
