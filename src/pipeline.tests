@@ -1,5 +1,6 @@
 // In these tests, test_peers plays a pipeline that misbehaves.
 import fake_net
+import net
 import streams
 import system { FakeLog }
 import test_peers { PeerEvent, Server, Step, with_peers }
@@ -47,13 +48,15 @@ test "lines wait for a pipeline that's down" {
   expect lines_received(three, Server { port: 9000, opens_at_ms: 600_000 }, (_, _) => []) == three
 }
 
-test "no line is lost or repeated when the pipeline ends an idle connection" {
+test "no line is lost or repeated when the pipeline ends an idle connection"
+    with Log = FakeLog.new() {
   ending: test_peers.Action = each(:close, :reset)
   received = lines_received(three, Server { port: 9000 }, (_, ends_line) => {
     if ends_line { [Step { after_ms: 100, action: ending }] } else { [] }
   })
 
   expect received == three
+  expect Log.lines.is_empty() == (ending is :close)
 }
 
 test "the pipeline's replies are ignored, and don't hide that it has closed" {

@@ -11,6 +11,8 @@ import tasks
 const rounds = 200
 const reports_per_round = 20
 
+type FirstToGo = collector | pipeline
+
 fn send(radio: net.Socket, datagram: Str) {
   if Udp.write(radio, datagram) is not :sent { panic("a datagram wasn't sent") }
 }
@@ -37,6 +39,8 @@ fn send_reports(port: net.Port, log: net.Conn, edit lines: streams.LineReader) {
     send(radio, "static")
     if not log.next_line(edit lines) { panic("the collector has gone") }
   }
+
+  _ = tasks.sleep(2s)  // The collector fills the buffers.
 }
 
 // Counts the whole lines that can be read before the connection ends or is reset.
@@ -46,9 +50,7 @@ fn count_lines(pipeline: net.Conn) -> Int {
   input.count(byte => byte == '\n')
 }
 
-fn main() {
-  program = Env.get("PROGRAM") else panic("PROGRAM isn't set")
-  port = settings.port("PORT") else panic("PORT isn't set")
+fn check(program: Str, port: net.Port, first_to_go: FirstToGo) {
   address = "127.0.0.1:{port}"  // It's UDP for the stations, and TCP for the pipeline.
   listener = net.listen("127.0.0.1", port)
   command = exec.any_program(program, ["--listen", address, "--forward", address])
@@ -60,11 +62,27 @@ fn main() {
 
   send_reports(port, log, edit lines)
   :ok(pipeline) = listener.next_client() else panic("the collector didn't connect")
-  if exec.stop(server, :term, 30s) is not :exited(1) { panic("the collector didn't fail") }
-  unsent = logged_number(log, edit lines, "error: reports were left unsent count=")
-  missing = rounds * reports_per_round - count_lines(pipeline)
-  if unsent != missing {
-    Log.line("{unsent} reports were called unsent, but {missing} are missing")
-    panic("the count is wrong")
+  match first_to_go {
+    :collector => {
+      if exec.stop(server, :term, 30s) is not :exited(1) { panic("the collector didn't fail") }
+      unsent = logged_number(log, edit lines, "error: reports were left unsent count=")
+      missing = rounds * reports_per_round - count_lines(pipeline)
+      if unsent != missing {
+        Log.line("{unsent} reports were called unsent, but {missing} are missing")
+        panic("the count is wrong")
+      }
+    }
+    :pipeline => {
+      Net.close(pipeline)
+      prefix = "error: the connection broke, so the pipeline may have lost reports unacknowledged="
+      if logged_number(log, edit lines, prefix) == 0 { panic("no lines were counted") }
+    }
   }
+}
+
+fn main() {
+  program = Env.get("PROGRAM") else panic("PROGRAM isn't set")
+  port = settings.port("PORT") else panic("PORT isn't set")
+  check(program, port, :collector)
+  check(program, port + 1, :pipeline)
 }

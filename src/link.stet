@@ -1,0 +1,91 @@
+// One TCP connection to the pipeline. A write only hands a line to this machine's system, which may
+// hold thousands. So a line is in transit until the pipeline's system has acknowledged it.
+import error
+import logging
+import net
+import settings
+import tasks
+
+// A pipeline may stop reading until its own replies are read. So the wait for a line, and for room
+// to write it, are each interrupted this often to discard them.
+pub const discard_interval = 100ms
+
+pub type Link {
+  socket: net.Conn,
+  written_size: Int = 0,
+  line_ends: Deque<Int> = Deque(),  // `written_size` after each line that may be in transit
+}
+
+pub fn Link.open(peer: settings.Peer) -> Link { Link { socket: net.connect(peer.host, peer.port) } }
+
+// Fails if the connection ends, or the task is canceled, before all of the line is written. A slow
+// pipeline gets as long as it needs. On a second connection, a correction could overtake its
+// original.
+pub fn Link.write_line(edit self, line: Str) {
+  var rest = line.bytes
+  loop {
+    (ending, sent_size) = net.write_counted(@socket, rest, discard_interval)
+    @written_size += sent_size
+    rest = rest[sent_size..]
+    if rest.is_empty() { break }
+
+    is_only_stalled = ending is :timed_out and not tasks.is_canceled() and not @has_ended()
+    if not is_only_stalled { fail error.other("the connection broke") }
+  }
+
+  @line_ends.push_back(@written_size)
+  @forget_acknowledged()
+}
+
+pub fn Link.lines_in_transit(edit self) -> Int {
+  @forget_acknowledged()
+  @line_ends.size
+}
+
+fn Link.forget_acknowledged(edit self) {
+  acknowledged_size = @written_size - Net.unacked_bytes(@socket)
+  while @line_ends.first() is some(end) and end <= acknowledged_size { @line_ends.pop_front() }
+}
+
+// Discards whatever the pipeline has sent, to see whether the end of its stream follows.
+pub fn Link.has_ended(self) -> Bool {
+  while not net.read_would_block(@socket) {
+    if not @discard_input() { return true }
+  }
+
+  false
+}
+
+// For a connection that has ended. A pipeline that closes with lines unread resets it, and nothing
+// says how many those were. Any of them may have been read, so none is sent again.
+pub fn Link.log_any_loss(edit self) {
+  count = @lines_in_transit()
+  if count > 0 or Net.peek(@socket) is :broken {
+    logging.log(:error, "the connection broke, so the pipeline may have lost reports", numbers: [
+      ("unacknowledged", count),
+    ])
+  }
+}
+
+// Waits for the pipeline to close too, or for the task to be canceled. Once this side has gone, a
+// reply would reset the connection, and the pipeline could lose the lines that it has yet to read.
+pub fn Link.hang_up(edit self) {
+  // A canceled write may be unfinished. A shutdown would then close the socket, and lose its count.
+  if not tasks.is_canceled() {
+    @forget_acknowledged()  // From here on, the end of the stream counts as a byte in transit.
+    Net.shutdown(@socket)
+    while @discard_input() {}
+  }
+
+  if tasks.is_canceled() {
+    logging.warn("the pipeline hasn't closed the connection, so it may not have read every report")
+  } else {
+    @log_any_loss()
+  }
+}
+
+// Waits for input, and returns false if no more will come.
+fn Link.discard_input(self) -> Bool {
+  var input = List<u8>()
+  Net.read(@socket, edit input, 65_536) is :ok(_)
+}
