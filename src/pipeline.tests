@@ -122,7 +122,7 @@ fn read_after_replying(listener: net.Conn, count: Int) -> List<Text> {
 // Replies to each line and then works on it for `work`, as a plain server would. It stops at the
 // end of the stream, or when a reply can't be sent. Returns the lines that it read.
 fn read_and_reply(listener: net.Conn, work: Duration) -> List<Text> {
-  :ok(connection) = listener.next_client() else panic("the collector didn't connect")
+  :ok(connection) = tasks.limit_waits(1m, () => listener.next_client()) else return []
   var reader = streams.LineReader.new(system.no_limit), lines = List<Text>()
   {
     while connection.next_line(edit reader) {
@@ -221,4 +221,21 @@ test "however the pipeline breaks off, no line is repeated, and none is lost in 
 
   // Only what the pipeline's own system has taken can't be counted. The simulated one holds 32 KB.
   if ending is :stalls { expect (count - read_first - unsent) * (size + 1) <= 32_768 }
+}
+
+// Plays a proxy whose server is down. It takes a connection, and ends it after `delay`.
+fn turn_away(listener: net.Conn, delay: Duration) {
+  :ok(connection) = tasks.limit_waits(1m, () => listener.next_client()) else return
+  _ = tasks.sleep(delay)
+  Net.close(connection)
+}
+
+test "the backlog waits while a proxy in front of the pipeline hangs up on it" {
+  (unsent, received) = shut_down_with(three, listener => {
+    turn_away(listener, 20ms)
+    read_and_reply(listener, 0s)
+  })
+
+  expect unsent == 0
+  expect received == three
 }
