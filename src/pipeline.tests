@@ -223,19 +223,46 @@ test "however the pipeline breaks off, no line is repeated, and none is lost in 
   if ending is :stalls { expect (count - read_first - unsent) * (size + 1) <= 32_768 }
 }
 
+type Rebuff = close | reset | read_and_close
+
 // Plays a proxy whose server is down. It takes a connection, and ends it after `delay`.
-fn turn_away(listener: net.Conn, delay: Duration) {
+fn turn_away(listener: net.Conn, rebuff: Rebuff, delay: Duration) {
   :ok(connection) = tasks.limit_waits(1m, () => listener.next_client()) else return
   _ = tasks.sleep(delay)
-  Net.close(connection)
+  var input = List<u8>()
+  if rebuff is :read_and_close { _ = Net.read_some(connection, edit input, 65_536) }
+  if rebuff is :reset { net.reset(connection) } else { Net.close(connection) }
 }
 
 test "the backlog waits while a proxy in front of the pipeline hangs up on it" {
   (unsent, received) = shut_down_with(three, listener => {
-    turn_away(listener, 20ms)
+    turn_away(listener, :close, 20ms)
     read_and_reply(listener, 0s)
   })
 
   expect unsent == 0
   expect received == three
+}
+
+type RebuffMs = Int where 0 <= it <= 450
+
+test "no line is lost to connections that end within half a second, however they end" (
+  rebuffs: List<(Rebuff, RebuffMs)>,
+  count: LineCount,
+) {
+  lines = List.filled_by(count, i => "{i}")
+  listener = net.listen("127.0.0.1", 9000)
+  peer = settings.parse_peer("127.0.0.1:9000") else panic("that's an address")
+  for line in lines { expect forward(line) }
+  close_backlog()
+
+  (unsent, received) = tasks.all(
+    () => deliver(peer),
+    () => {
+      for (rebuff, ms) in rebuffs { turn_away(listener, rebuff, 1ms * ms) }
+      read_and_reply(listener, 0s)
+    },
+  )
+  expect unsent == 0
+  expect received == lines
 }
