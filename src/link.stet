@@ -10,13 +10,24 @@ import tasks
 // to write it, are each interrupted this often to discard them.
 pub const discard_interval = 100ms
 
+// A proxy accepts a connection even when the pipeline behind it is down, and then closes it. All
+// that was written meanwhile would be lost, so a new connection has to last this long first.
+const trial_time = 500ms
+
 pub type Link {
   socket: net.Conn,
   written_size: Int = 0,
   line_ends: Deque<Int> = Deque(),  // `written_size` after each line that may be in transit
 }
 
-pub fn Link.open(peer: settings.Peer) -> Link { Link { socket: net.connect(peer.host, peer.port) } }
+pub fn Link.open(peer: settings.Peer) -> Link {
+  link = Link { socket: net.connect(peer.host, peer.port) }
+  if tasks.sleep(trial_time) is not :woke or link.has_ended() {
+    fail error.other("the connection ended as soon as it was made")
+  }
+
+  link
+}
 
 // Fails if the connection ends, or the task is canceled, before all of the line is written. A slow
 // pipeline gets as long as it needs. On a second connection, a correction could overtake its

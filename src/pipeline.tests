@@ -85,7 +85,7 @@ test "a line whose write is broken off is sent again, whole" {
   line = "x".repeat(200_000)  // more than the simulated connection buffers
   received = lines_received([line], Server { port: 9000 }, (event, _) => {
     if event.kind is not :opened or event.peer != "9000/0" { return [] }
-    [Step { action: :limit_reads(0, 1) }, Step { after_ms: 500, action: :reset }]
+    [Step { action: :limit_reads(0, 1) }, Step { after_ms: 1000, action: :reset }]
   })
 
   expect received == [line]
