@@ -146,7 +146,7 @@ test "reports wait for the pipeline, as far as the backlog has room" {
 test "a pipeline that has been down for long is tried again within 2 seconds" {
   with_collector(() => {
     send("a", heathrow)
-    wait(each(1m, 61s, 10m), jumps: 10_000)
+    wait(each(1m, 61s, 10m) + 250ms * each(0..8), jumps: 10_000)
     start_pipeline()
     expect write_bytes("pipeline", "", 2100ms).bytes() == "{heathrow}\n".bytes
   })
