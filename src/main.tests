@@ -230,3 +230,18 @@ test "a shutdown that can't deliver the backlog says so, and fails" {
     expect since.exit_codes() == [1] and 4000 <= checkpoint().at - since.at < 5000
   })
 }
+
+// Sends the datagrams and SIGTERM at one instant, so that the collector has no time in between.
+fn send_and_stop(datagrams: [Text]) {
+  :ok(radio) = Udp.connect("127.0.0.1", 8090) else panic("there's no UDP socket")
+  for datagram in datagrams { expect Udp.write(radio, datagram) is :sent }
+  send_sigterm()
+}
+
+test "a correction that arrives just before SIGTERM is forwarded" {
+  with_collector(() => {
+    start_pipeline()
+    (_, lines) = tasks.all(() => send_and_stop([heathrow, corrected]), forwarded)
+    expect lines == [heathrow, corrected]
+  })
+}
