@@ -245,3 +245,23 @@ test "a correction that arrives just before SIGTERM is forwarded" {
     expect lines == [heathrow, corrected]
   })
 }
+
+type Burst = List<Bool> where it.size <= 100
+
+test "every datagram that arrives before SIGTERM is counted, and forwarded if it's a report" (
+  is_report: Burst,
+) {
+  datagrams = List.filled_by(is_report.size, i => {
+    if is_report[i] { "OBS S{i} 2027-03-01T08:50:00Z temp=7.5" } else { "static {i}" }
+  })
+
+  reports = datagrams.filter(datagram => datagram.starts_with("OBS"))
+  with_collector(() => {
+    start_pipeline()
+    since = checkpoint()
+    (_, lines) = tasks.all(() => send_and_stop(datagrams), forwarded)
+    expect lines == reports
+    expect since.was_logged("totals forwarded={reports.size} ")
+    expect since.was_logged(" malformed={datagrams.size - reports.size} dropped=0")
+  })
+}
