@@ -28,6 +28,10 @@ claim never uses Udp.send
 // No datagram is larger. With a smaller limit, a long one would be dropped before it was counted.
 const max_udp_size = 65_536
 
+// More datagrams than the socket's buffer holds. Without a limit, a flood could hold off a
+// shutdown.
+const max_waiting_datagrams = 10_000
+
 // How long the backlog has to reach the pipeline, once the collector has stopped receiving.
 const shutdown_timeout = 4s
 
@@ -41,6 +45,10 @@ data Options is cli.Cli {
   backlog: BacklogSize = 100_000,  // how many reports may wait for the pipeline
 }
 
+fn hand_over(datagram: [u8], sender: net.Peer, edit collector: Collector) {
+  collector.receive(datagram, sender.endpoint()?.text() else "unknown", Clock.now())
+}
+
 // Returns true if it was canceled, and false if the socket failed.
 fn receive_datagrams(socket: net.Socket, edit collector: Collector) -> Bool {
   var datagram = List<u8>()
@@ -48,13 +56,21 @@ fn receive_datagrams(socket: net.Socket, edit collector: Collector) -> Bool {
   loop {
     datagram.clear()
     match Udp.receive(socket, edit datagram, max_udp_size) {
-      :ok(_, sender) => {
-        collector.receive(datagram, sender.endpoint()?.text() else "unknown", Clock.now())
-      }
+      :ok(_, sender) => hand_over(datagram, sender, edit collector)
       :refused | :timed_out => {}
       :canceled => return true
       :closed | :malformed => return false
     }
+  }
+}
+
+// Receives the datagrams that have already arrived.
+fn empty_socket(socket: net.Socket, edit collector: Collector) {
+  for _ in 0..max_waiting_datagrams {
+    var datagram = List<u8>()
+    :ok(_, sender) = Udp.receive_now(socket, edit datagram, max_udp_size) else return
+    hand_over(datagram, sender, edit collector)
+    _ = tasks.sleep(0s)  // This lets the backlog be delivered meanwhile.
   }
 }
 
@@ -65,7 +81,12 @@ fn collect(socket: net.Socket, edit collector: Collector) -> Bool {
     () => receive_datagrams(socket, edit collector),
     () => { _ = Signal.wait_for_term() },
   )
-  if not was_told_to_stop { logging.error("the socket failed") }
+  if was_told_to_stop {
+    empty_socket(socket, edit collector)
+  } else {
+    logging.error("the socket failed")
+  }
+
   pipeline.close_backlog()
   _ = tasks.sleep(shutdown_timeout)  // This is canceled as soon as the backlog has been delivered.
   was_told_to_stop
