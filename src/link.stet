@@ -61,7 +61,7 @@ fn Link.forget_acknowledged(edit self) {
 // Discards whatever the pipeline has sent, to see whether the end of its stream follows.
 pub fn Link.has_ended(self) -> Bool {
   while not net.read_would_block(@socket) {
-    if not @discard_input() { return true }
+    if not @discard_input() { return not tasks.is_canceled() }
   }
 
   false
