@@ -13,6 +13,7 @@ import settings
 import tasks
 import ./collector { Collector }
 import ./fingerprint { SecretKey }
+import ./link
 import ./pipeline { Backlog }
 import ./ring { Capacity }
 import ./summary
@@ -20,6 +21,7 @@ import ./summary
 // No report gets past the collector's rules.
 claim never uses pipeline.forward except [Collector.receive]
 claim never uses Backlog except [pipeline.forward, pipeline.close_backlog, pipeline.deliver]
+claim never uses link.Link.write_line except [pipeline.deliver]
 
 // Nothing is sent to a station.
 claim never uses Udp.reply
