@@ -4,7 +4,9 @@
 1. **Is a resent correction forwarded again?** The spec says both that a correction is always forwarded, and that a report identical to one in the ring never is. Stations send everything several times, so here an exact copy of the correction in the ring is absorbed. Every other correction is forwarded.
 2. **What about a late copy of an earlier correction?** Once correction B has replaced correction A, another A can't be told from a station that corrects back to A. The spec says "always", so it's forwarded, and the pipeline ends up with A. Numbering the corrections would settle it.
 3. **What about an original that arrives after its correction?** Forwarding it would undo the correction, so it's absorbed while the correction is in the ring, even if no copy of it was ever forwarded. The log has its text.
-4. **What about a report from the far future?** It would never be the oldest, so a station with a broken clock would slowly fill the ring for good, and copies would get through. So a report that's over 24 hours ahead of the collector's clock counts as malformed. That clock has to be about right.
+4. **What about a report from the far future?** It would never be the oldest, so a station with a broken clock would slowly fill the ring for good, and copies would get through. So a report that's over 24 hours ahead of the collector's clock counts as malformed. That clock has to be about right. Reports that are less far ahead can still fill the ring, for up to a day, if there are as many as its capacity. A tighter limit would shorten that, but refuse stations that send their local time.
+5. **Can the pipeline acknowledge each line?** Without that, a broken connection means losing reports or sending some twice. The spec forbids twice, so they're lost, and the stations' copies are still absorbed. It can be thousands, if a stalled pipeline is restarted, or a proxy takes over half a second to hang up. If the proxy reads them first, nothing is logged. If the pipeline can bear repeats, resending would save most of them.
+6. **Should a correction get past a full backlog?** The spec says that it's always forwarded, but memory has to end somewhere. So it's dropped like any other report, and the pipeline keeps the original unless another copy comes. Some of the backlog could be kept for corrections.
 
 ## Rules that must always hold
 1. A report identical to one still in the ring is never forwarded twice.

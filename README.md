@@ -20,7 +20,7 @@ send 'static'                                  # counted as malformed
 sleep 1; kill $!; wait
 ```
 
-`--capacity` is how many reports the ring remembers, at about 100 bytes each. `--backlog` is how many may wait while the pipeline is slow or down. Both are 100,000 by default. The log goes to standard error, and ends with the totals. If its reader is stuck or gone by then, they're printed on standard output.
+`--capacity` is how many reports the ring remembers, at about 100 bytes each. `--backlog` is how many may wait while the pipeline is slow or down. Both are 100,000 by default. The log goes to standard error, and ends with the totals. If its reader is stuck or gone by then, they're printed on standard output. There `forwarded` counts the reports that the backlog took, whether or not the pipeline went on to read them.
 
 ## Reports
 Each datagram is one line of UTF-8, of at most 4,096 bytes, including an optional LF or CR LF. It has no other control characters, line separators or marks that change the text's direction. It has four fields, with one space between them:
@@ -32,7 +32,7 @@ Each datagram is one line of UTF-8, of at most 4,096 bytes, including an optiona
 | time | the observation time in RFC 3339, with a `T`, and with `Z` or an offset such as `+01:00`. It's at most 24 hours ahead |
 | content | the rest of the line, which isn't interpreted but can't be blank |
 
-The pipeline gets each forwarded report as the station wrote it, in order, followed by LF. It has to keep its side of the connection open, and discard a last line that has no LF.
+The pipeline gets each forwarded report as the station wrote it, in order, followed by LF. It has to keep its side of the connection open until the collector's side ends, and should then close it. It has to discard a last line that has no LF.
 
 Stations get no replies and aren't authenticated. The secret key stops a forger from getting a real report taken for a duplicate, but anyone who can reach the port can send a correction, so keep it on the stations' own network.
 
@@ -53,16 +53,17 @@ Of two datagrams in a row (src/harms.stet):
 - If the backlog takes a report, a copy that comes next isn't forwarded. If it takes a correction, nor is an original for that station and time.
 - In a new collector, a report about one station and time doesn't get the next absorbed if that's about another, even with the same fingerprint.
 
-The compiler also checks that only the code that applies those rules adds to the backlog, and that nothing calls `Udp.reply` or `Udp.send`.
+The compiler also checks that only the code that applies those rules and the code that delivers the backlog can reach it, and that nothing calls `Udp.reply` or `Udp.send`.
 
 ### Where the proofs stop
 - "That report" means one with the same kind, station, time and fingerprint. Two different reports for one station and time have a 1 in 2^64 chance of the same fingerprint, if SipHash is as good as it's thought to be.
-- They begin when the collector is handed a datagram and the time, and end when a line is handed to the backlog or the log.
+- They begin when the collector is handed a datagram and the time, and end when a line is handed to the backlog or the log. That the pipeline then gets it, and gets it once, is only tested.
 
 ## What's only tested
-- That main hands over each datagram, and uses its options.
+- That main hands over each datagram, including those still in the socket at SIGTERM, and uses its options.
 - Which reason is given for a malformed datagram, and what the log says. The collector's decisions, totals and log lines are compared with a plain model. That has no key, so those lines show neither the key nor a fingerprint.
-- The backlog's size and order, and delivery from it: to a pipeline that's down, stalls, closes, resets or waits for its replies to be read, and at shutdown.
+- The backlog's size and order, and delivery from it: to a pipeline that's down, is behind a proxy that hangs up, stalls, closes, resets or waits for its replies to be read, and at shutdown.
+- That lines lost to a reset, a close with lines unread or a shutdown are counted or warned of. The count at shutdown is also checked on real sockets.
 - The exit codes, and that a restart forgets the ring.
 - The built program on real sockets, with 120,000 reports sent three times each, and the largest datagrams.
 - The built program with a log whose reader resumes late, stays stuck or hangs up: it goes on forwarding, exits, and gives exact totals.
