@@ -16,7 +16,7 @@ const trial_time = 500ms
 
 pub type Link {
   socket: net.Conn,
-  written_size: Int = 0,
+  written_size: Size = 0,
   line_ends: Deque<Int> = Deque(),  // `written_size` after each line that may be in transit
 }
 
@@ -36,7 +36,8 @@ pub fn Link.write_line(edit self, line: Str) {
   var rest = line.bytes
   loop {
     (ending, sent_size) = net.write_counted(@socket, rest, discard_interval)
-    @written_size += sent_size
+    @written_size =
+      Size.of(@written_size + sent_size) else panic("a connection carries under 2^56 bytes")
     rest = rest[sent_size..]
     if rest.is_empty() { break }
 
