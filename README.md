@@ -22,6 +22,8 @@ sleep 1; kill $!; wait
 
 `--capacity` is how many reports the ring remembers, at about 100 bytes each. `--backlog` is how many may wait while the pipeline is slow or down. Both are 100,000 by default. The log goes to standard error, and ends with the totals. If its reader is stuck or gone by then, they're printed on standard output. There `forwarded` counts the reports that the backlog took, whether or not the pipeline went on to read them.
 
+Log to a pipe or a file. A terminal that has stopped holds up the collector, and datagrams can then be lost at the socket, uncounted. A flood can lose them there too, wherever the log goes.
+
 ## Reports
 Each datagram is one line of UTF-8, of at most 4,096 bytes, including an optional LF or CR LF. It has no other control characters, line separators or marks that change the text's direction. It has four fields, with one space between them:
 
