@@ -66,6 +66,6 @@ The compiler also checks that only the code that applies those rules and the cod
 - Which reason is given for a malformed datagram, and what the log says. The collector's decisions, totals and log lines are compared with a plain model. That has no key, so those lines show neither the key nor a fingerprint.
 - The backlog's size and order, and delivery from it: to a pipeline that's down, is behind a proxy that hangs up, stalls, closes, resets or waits for its replies to be read, and at shutdown.
 - That lines lost to a reset, a close with lines unread or a shutdown are counted or warned of. The count at shutdown is also checked on real sockets.
-- The exit codes, and that a restart forgets the ring.
+- The exit codes, what follows a failure of the UDP socket, and that a restart forgets the ring.
 - The built program on real sockets, with 120,000 reports sent three times each, and the largest datagrams.
 - The built program with a log whose reader resumes late, stays stuck or hangs up: it goes on forwarding, exits, and gives exact totals.

@@ -8,6 +8,8 @@ const heathrow = "OBS EGLL 2027-03-01T08:50:00Z temp=7.5"
 const gatwick = "OBS EGKK 2027-03-01T08:50:00Z temp=7.5"
 const corrected = "COR EGLL 2027-03-01T08:50:00Z temp=5.7"
 
+fn original(station: Str) -> Text { "OBS {station} 2027-01-06T07:50:00Z temp=75" }
+
 // The pipeline is down until the scene calls `start_pipeline`.
 fn with_collector(options: [Str] = [], scene: fn()) {
   addresses: List<Str> = ["--listen", "127.0.0.1:8090", "--forward", "127.0.0.1:9000"]
@@ -231,10 +233,14 @@ test "a shutdown that can't deliver the backlog says so, and fails" {
   })
 }
 
-// Sends the datagrams and SIGTERM at one instant, so that the collector has no time in between.
-fn send_and_stop(datagrams: [Text]) {
+// Sends the datagrams at one instant, so that the collector has no time in between.
+fn send_at_once(datagrams: [Text]) {
   :ok(radio) = Udp.connect("127.0.0.1", 8090) else panic("there's no UDP socket")
   for datagram in datagrams { expect Udp.write(radio, datagram) is :sent }
+}
+
+fn send_and_stop(datagrams: [Text]) {
+  send_at_once(datagrams)
   send_sigterm()
 }
 
@@ -263,5 +269,41 @@ test "every datagram that arrives before SIGTERM is counted, and forwarded if it
     expect lines == reports
     expect since.was_logged("totals forwarded={reports.size} ")
     expect since.was_logged(" malformed={datagrams.size - reports.size} dropped=0")
+  })
+}
+
+// The collector is already waiting for this datagram, so it's the wait after it that fails.
+fn send_and_break_socket(datagram: Str) {
+  Udp.receive.answer_next(each(:closed, :malformed))
+  send_at_once([datagram])
+}
+
+test "a failed socket is logged, the totals are given, and the exit code is 1" {
+  with_collector(["--backlog", "2"], () => {
+    start_pipeline()
+    since = checkpoint()
+    send_and_break_socket(original("A"))
+    expect forwarded() == [original("A")]
+    scenarios.close("pipeline")
+    wait(1s)
+    expect since.log_lines() == [
+      "error: the socket failed",
+      "info: totals forwarded=1 corrections=0 duplicates=0 superseded=0 malformed=0 dropped=0",
+    ]
+    expect since.exit_codes() == [1]
+  })
+}
+
+test "the backlog is still delivered after the socket has failed" {
+  with_collector(() => {
+    since = checkpoint()
+    send("a", heathrow)
+    send_and_break_socket(gatwick)
+    wait(1s)
+    expect since.was_logged("the socket failed")
+    start_pipeline()
+    expect forwarded() == [heathrow, gatwick]
+    wait(4s)
+    expect since.exit_codes() == [1] and not since.was_logged("left unsent")
   })
 }
