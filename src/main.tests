@@ -9,6 +9,7 @@ const gatwick = "OBS EGKK 2027-03-01T08:50:00Z temp=7.5"
 const corrected = "COR EGLL 2027-03-01T08:50:00Z temp=5.7"
 
 fn original(station: Str) -> Text { "OBS {station} 2027-01-06T07:50:00Z temp=75" }
+fn correction(station: Str) -> Text { "COR {station} 2027-01-06T07:50:00Z temp=7.5" }
 
 // The pipeline is down until the scene calls `start_pipeline`.
 fn with_collector(options: [Str] = [], scene: fn()) {
@@ -142,6 +143,90 @@ test "reports wait for the pipeline, as far as the backlog has room" {
     // The dropped report wasn't remembered, so its next copy gets through.
     send("c", stansted)
     expect forwarded() == [stansted]
+  })
+}
+
+// Sends the datagrams a tenth of a second apart.
+fn send_in_turn(datagrams: [Text]) {
+  for datagram in datagrams {
+    send("a", datagram)
+    wait(90ms)
+  }
+}
+
+// Stops the collector, and returns its log's last line.
+fn last_words() -> Text {
+  since = checkpoint()
+  send_sigterm()
+  since.log_lines().last() else panic("the collector logged nothing")
+}
+
+fn overfill_and_correct() {
+  send_in_turn([original("A"), original("B"), original("C"), original("D")])
+  send_in_turn([correction("A"), correction("A"), correction("A")])
+}
+
+test "a correction gets past a backlog that's full of originals" {
+  with_collector(["--backlog", "2"], () => {
+    overfill_and_correct()
+    start_pipeline()
+    expect forwarded() == [original("A"), original("B"), original("C"), correction("A")]
+    expect last_words()
+      == "info: totals forwarded=4 corrections=1 duplicates=2 superseded=0 malformed=0 dropped=1"
+  })
+}
+
+test "a correction that finds twice the backlog waiting is dropped, and leaves the ring alone" {
+  with_collector(["--backlog", "2"], () => {
+    taken = [original("A"), original("B"), original("C"), correction("A"), correction("B")]
+    send_in_turn(taken)
+    since = checkpoint()
+    send_in_turn([correction("C")])
+    expect since.log_lines() is [line]
+      and line.starts_with("error: dropped a report, as the backlog is full")
+      and line.ends_with("report=\"{correction("C")}\"")
+
+    start_pipeline()
+    expect forwarded() == taken
+    send_in_turn([original("C")])
+    expect since.was_logged("absorbed a duplicate")
+    send_in_turn([correction("C")])
+    expect forwarded() == [correction("C")]
+    expect last_words()
+      == "info: totals forwarded=6 corrections=3 duplicates=1 superseded=0 malformed=0 dropped=1"
+  })
+}
+
+test "a correction gets past a full backlog even if the ring doesn't hold its original" {
+  with_collector(["--backlog", "2"], () => {
+    taken = [original("A"), original("B"), original("C"), correction("D")]
+    send_in_turn(taken)
+    send_in_turn([original("D"), original("E")])
+    start_pipeline()
+    expect forwarded() == taken
+    expect last_words()
+      == "info: totals forwarded=4 corrections=1 duplicates=0 superseded=1 malformed=0 dropped=1"
+  })
+}
+
+test "waiting corrections count toward the limit for originals" {
+  with_collector(["--backlog", "2"], () => {
+    send_in_turn([original("A"), correction("A"), correction("B"), original("C")])
+    start_pipeline()
+    expect forwarded() == [original("A"), correction("A"), correction("B")]
+    expect last_words()
+      == "info: totals forwarded=3 corrections=2 duplicates=0 superseded=0 malformed=0 dropped=1"
+  })
+}
+
+test "a correction that got past a full backlog counts as unsent at shutdown" {
+  with_collector(["--backlog", "2"], () => {
+    overfill_and_correct()
+    since = checkpoint()
+    expect last_words()
+      == "info: totals forwarded=4 corrections=1 duplicates=2 superseded=0 malformed=0 dropped=1"
+    expect since.log_lines().has("error: reports were left unsent count=4")
+    expect since.exit_codes() == [1]
   })
 }
 
