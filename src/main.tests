@@ -230,6 +230,52 @@ test "a correction that got past a full backlog counts as unsent at shutdown" {
   })
 }
 
+type SmallBacklog = Int where 1 <= it <= 3
+type Arrival = new_original | correction_of_previous | correction_of_unseen
+type Outage = List<Arrival> where it.size <= 12
+
+// No two of these are copies, and no original follows its correction.
+fn Arrival.line(self, number: Int) -> Text {
+  match self {
+    :new_original => original("S{number}")
+    :correction_of_previous => "{correction("S{number - 1}")} revision={number}"
+    :correction_of_unseen => correction("S{number}")
+  }
+}
+
+test "in any outage, originals have the backlog's room and corrections twice that" (
+  limit: SmallBacklog,
+  outages: [Outage; 2],
+) {
+  with_collector(["--backlog", "{limit}"], () => {
+    var sent_count = 0, taken_count = 0
+    for outage in outages {
+      var taken = List<Text>()
+      for arrival in outage {
+        line = arrival.line(sent_count)
+        send("a", line)
+        sent_count += 1
+        waiting = max(taken.size - 1, 0)  // The first is being sent.
+        if waiting < (if arrival is :new_original { limit } else { 2 * limit }) { taken.push(line) }
+      }
+
+      start_pipeline()
+      received = forwarded()
+      scenarios.close("pipeline")
+      expect received == taken
+      taken_count += taken.size
+
+      // However many originals there were, they haven't cost the first corrections their place.
+      expect received.count(line => line.starts_with("COR"))
+        >= min(outage.count(arrival => arrival is not :new_original), limit)
+    }
+
+    totals = last_words()
+    expect totals.starts_with("info: totals forwarded={taken_count} ")
+    expect totals.ends_with(" dropped={sent_count - taken_count}")
+  })
+}
+
 test "a pipeline that has been down for long is tried again within 2 seconds" {
   with_collector(() => {
     send("a", heathrow)
