@@ -1,8 +1,5 @@
 # Notes
 
-## Open questions
-6. **Should a correction get past a full backlog?** The spec says that it's always forwarded, but memory has to end somewhere. So it's dropped like any other report, and the pipeline keeps the original unless another copy comes. Some of the backlog could be kept for corrections.
-
 ## Rules that must always hold
 1. A report identical to one still in the ring is never forwarded twice.
 2. A correction is always forwarded, and replaces the original in the ring. The exception is a copy of the correction in the ring, which is absorbed.
@@ -10,8 +7,10 @@
 4. Any other report is forwarded. None is taken for a copy of another station's or another time's.
 5. The ring never holds more entries than its capacity, and eviction always removes the entry with the oldest observation time.
 6. A malformed datagram is counted and logged, and never forwarded.
+7. Originals alone can never fill the backlog so far that a correction is dropped.
+8. No more than twice `--backlog` reports ever wait, and those that are taken reach the pipeline in the order in which they arrived.
 
-Rules 2 and 4 give way only when the backlog is full, as below.
+Rules 2 and 4 give way only when the backlog has no room for the report, as below.
 
 ## Other rules
 - Two reports are identical if they have the same kind, station, instant (to the microsecond) and content. Case matters, and the sender's address, the time's spelling and the line ending don't. So a correction with its original's content is still forwarded.
@@ -22,7 +21,9 @@ Rules 2 and 4 give way only when the backlog is full, as below.
 - A correction for a station and time that the ring doesn't hold is forwarded and held.
 - A full ring evicts before it adds, so even a report that's older than all the others is held until the next eviction. Among equally old entries, the station whose name sorts first, byte by byte, goes first. Among one station's different originals for that time, any one may go.
 - The ring, the key and the backlog are only in memory. After a restart or an eviction, a copy is forwarded again.
-- A report that finds the backlog full is counted as dropped and logged. It isn't remembered, so a later copy is forwarded.
+- The backlog takes an original only while fewer than `--backlog` reports are waiting. It takes a correction while fewer than twice that are, whether or not the ring holds its station and time. Reports of both kinds count toward both limits, but the one that's being sent doesn't.
+- A correction that's taken keeps its place in the order of arrival, and nothing that's waiting is removed for it.
+- A report of either kind that finds no room is counted as dropped and logged. It leaves the ring as it was, so a later copy gets another chance.
 - The collector retries an unreachable pipeline at least every 2 seconds, plus the time that each try takes, and waits for a slow one as long as it needs.
 - Nothing is written to a new connection for half a second. If the pipeline, or a proxy in front of it, closes even its own side in that time, it counts as unreachable.
 - The pipeline acknowledges nothing, and whatever it sends is ignored. Lines that were in transit when a connection broke are lost rather than sent twice, and the stations' copies of them are still absorbed. The log then has an error, with the number that the pipeline's machine hadn't acknowledged. Those that it had, but the pipeline hadn't read, can't be counted.

@@ -1,6 +1,6 @@
 # Weather Report Deduplicator
 
-A UDP collector for weather stations that send each report several times. It forwards each distinct report once to an ingest pipeline over TCP, lets a correction replace its original, and logs what it absorbed. NOTES.md has its rules, and the open questions about them.
+A UDP collector for weather stations that send each report several times. It forwards each distinct report once to an ingest pipeline over TCP, lets a correction replace its original, and logs what it absorbed. NOTES.md has its rules.
 
 ## Running it
 Build it with `stet build`, which writes tmp/main. Then, in bash:
@@ -20,7 +20,9 @@ send 'static'                                  # counted as malformed
 sleep 1; kill $!; wait
 ```
 
-`--capacity` is how many reports the ring remembers, at about 100 bytes each. `--backlog` is how many may wait while the pipeline is slow or down. Both are 100,000 by default. The log goes to standard error, and ends with the totals. If its reader is stuck or gone by then, they're printed on standard output. There `forwarded` counts the reports that the backlog took, whether or not the pipeline went on to read them.
+`--capacity` is how many reports the ring remembers, at about 100 bytes each. `--backlog` limits how many wait while the pipeline is slow or down: an original is taken while fewer than `--backlog` reports are waiting, and a correction while fewer than twice that are. Both options are 100,000 by default, so up to 200,000 reports can wait, which takes about 900 MB if all are of the largest size.
+
+The log goes to standard error, and ends with the totals. If its reader is stuck or gone by then, they're printed on standard output. There `forwarded` counts the reports that the backlog took, whether or not the pipeline went on to read them.
 
 Log to a pipe or a file. A terminal that has stopped holds up the collector, and datagrams can then be lost at the socket, uncounted. A flood can lose them there too, wherever the log goes.
 

@@ -17,7 +17,7 @@ pub data Totals {
   duplicates: Int = 0,
   superseded: Int = 0,
   malformed: Int = 0,
-  dropped: Int = 0,  // found the backlog full
+  dropped: Int = 0,  // found no room in the backlog
 }
 
 spec fn Totals.datagrams(self) -> Int {
@@ -49,7 +49,7 @@ pub fn Collector.receive(edit self, datagram: [u8], sender: Str, now: Moment) {
 
   // Whether it's malformed, and what's forwarded, follow from its bytes.
   claim (report.parse failed _) == not protocol.is_well_formed(datagram, now)
-  claim before pipeline.forward(line) {
+  claim before pipeline.forward(line, _) {
     protocol.is_well_formed(datagram, now) and line == protocol.line_of(datagram)
   }
 
@@ -59,7 +59,9 @@ pub fn Collector.receive(edit self, datagram: [u8], sender: Str, now: Moment) {
   }
 
   claim pipeline.forward.calls.size <= 1
-  claim before pipeline.forward(line) { last report.parse returned parsed and line == parsed.line }
+  claim before pipeline.forward(line, _) {
+    last report.parse returned parsed and line == parsed.line
+  }
 
   // The ring remembers what the backlog took, and otherwise stays as it was.
   claim every report.parse(_, _) returned parsed {
@@ -108,7 +110,7 @@ pub fn Collector.receive(edit self, datagram: [u8], sender: Str, now: Moment) {
   }
 
   // A dropped report isn't remembered, so its next copy gets another chance.
-  if not pipeline.forward(received.line) {
+  if not pipeline.forward(received.line, received.kind) {
     @totals.dropped += 1
     return log_report(:error, "dropped a report, as the backlog is full", received, sender)
   }

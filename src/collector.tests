@@ -1,15 +1,18 @@
 // Compares the collector with a plain model of the rules in NOTES.md, which keeps whole reports in
 // a list. There are so few possible reports that random ones often meet. The model has no key, so
 // this also shows that neither the key nor a fingerprint gets into the log.
-import queue
 import system { FakeLog }
+import ./backlog
 
 type Station = north | south
 type Minute = Int where 0 <= it <= 2
 type Reading = Int where 0 <= it <= 2
 data Sent { is_correction: Bool, station: Station, minute: Minute, reading: Reading }
 
-type Step = send(Sent) | send_to_full_backlog(Sent) | send_noise
+const backlog_limit = 2
+
+type WaitingCount = Int where 1 <= it <= 2 * backlog_limit
+type Step = send(Sent) | send_behind(Sent, WaitingCount) | send_noise
 
 fn Sent.line(self) -> Text {
   kind = if @is_correction { "COR" } else { "OBS" }
@@ -33,7 +36,7 @@ fn Model.log_report(edit self, message: Str, sent: Sent) {
 
 // Returns whether the report is forwarded. `was_kept` only settles which of several originals for
 // one station and time is evicted, since NOTES.md leaves that open.
-fn Model.receive(edit self, sent: Sent, has_room: Bool, was_kept: fn(Sent) -> Bool) -> Bool {
+fn Model.receive(edit self, sent: Sent, waiting: Int, was_kept: fn(Sent) -> Bool) -> Bool {
   if @held.has(sent) {
     @totals.duplicates += 1
     @log_report("info: absorbed a duplicate", sent)
@@ -46,7 +49,7 @@ fn Model.receive(edit self, sent: Sent, has_room: Bool, was_kept: fn(Sent) -> Bo
     return false
   }
 
-  if not has_room {
+  if waiting >= (if sent.is_correction { 2 * backlog_limit } else { backlog_limit }) {
     @totals.dropped += 1
     @log_report("error: dropped a report, as the backlog is full", sent)
     return false
@@ -74,25 +77,29 @@ fn Collector.remembers(self, sent: Sent) -> Bool {
   @ring.judge(@entry_for(received)) is :duplicate
 }
 
-fn take_backlog() -> List<Text> { queue.drain(request => pipeline.Backlog.handle(request)) }
+fn take_backlog() -> List<Text> {
+  var lines = List<Text>()
+  while pipeline.Backlog.take_first() is some(line) { lines.push(line) }
+  lines
+}
 
 type SmallCapacity = Int where 1 <= it <= 6
 
 test "the collector agrees with a plain model" (capacity: SmallCapacity, steps: List<Step>)
-    with pipeline.Backlog = pipeline.new_backlog(1), Log = FakeLog.new() {
+    with pipeline.Backlog = backlog.Queue.new(backlog_limit), Log = FakeLog.new() {
   var collector = Collector.new(SecretKey.random(), capacity), model = Model { capacity }
   for step in steps {
     var expected = List<Text>()
     match step {
-      :send(sent) | :send_to_full_backlog(sent) => {
-        has_room = step is :send(_)
-        if not has_room {
-          expect pipeline.forward("earlier")
-          expected.push("earlier\n")
+      :send(sent) | :send_behind(sent, _) => {
+        waiting = if step is :send_behind(_, count) { count } else { 0 }
+        for i in 0..waiting {
+          expect pipeline.forward("earlier {i}", :correction)
+          expected.push("earlier {i}\n")
         }
 
         collector.receive(sent.line(), "station", Moment.epoch())
-        if model.receive(sent, has_room, other => collector.remembers(other)) {
+        if model.receive(sent, waiting, other => collector.remembers(other)) {
           expected.push("{sent.line()}\n")
         }
       }
@@ -112,7 +119,7 @@ test "the collector agrees with a plain model" (capacity: SmallCapacity, steps: 
 }
 
 test "the log shows 1,000 bytes of a report, and 80 of a malformed datagram"
-    with pipeline.Backlog = pipeline.new_backlog(1), Log = FakeLog.new() {
+    with pipeline.Backlog = backlog.Queue.new(backlog_limit), Log = FakeLog.new() {
   var collector = Collector.new(SecretKey.random(), 1)
   line = "COR north 1970-01-01T00:00:00Z ".pad_end(4096, 'x')
   collector.receive(line, "station", Moment.epoch())

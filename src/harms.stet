@@ -11,7 +11,7 @@ pub fn send_twice(
   later: Moment,
 ) {
   proved require protocol.line_of(first) == protocol.line_of(second)
-  claim before pipeline.forward(_) { not pipeline.forward returned true }
+  claim before pipeline.forward(_, _) { not pipeline.forward returned true }
 
   collector.receive(first, "station", now)
   collector.receive(second, "relay", later)
@@ -27,7 +27,7 @@ pub fn send_late_original(
   proved require protocol.fields_of(correction).kind == "COR"
   proved require protocol.fields_of(original).kind == "OBS"
   proved require are_of_one_observation(correction, original)
-  claim before pipeline.forward(_) { not pipeline.forward returned true }
+  claim before pipeline.forward(_, _) { not pipeline.forward returned true }
 
   collector.receive(correction, "station", now)
   collector.receive(original, "station", now)

@@ -11,6 +11,7 @@ import net
 import serving
 import settings
 import tasks
+import ./backlog { Limit, Queue }
 import ./collector { Collector }
 import ./fingerprint { SecretKey }
 import ./link
@@ -37,14 +38,12 @@ const max_waiting_datagrams = 10_000
 // How long the backlog has to reach the pipeline, once the collector has stopped receiving.
 const shutdown_timeout = 4s
 
-type BacklogSize = Int where 1 <= it <= 1_000_000_000
-
 // Receives weather reports over UDP, and forwards each one once over TCP.
 data Options is cli.Cli {
-  listen: net.Address,             // where stations send their reports
-  forward: settings.Peer,          // where the ingest pipeline listens
-  capacity: Capacity = 100_000,    // how many reports the ring remembers
-  backlog: BacklogSize = 100_000,  // how many reports may wait for the pipeline
+  listen: net.Address,           // where stations send their reports
+  forward: settings.Peer,        // where the ingest pipeline listens
+  capacity: Capacity = 100_000,  // how many reports the ring remembers
+  backlog: Limit = 100_000,      // how many reports may wait, or twice that for a correction
 }
 
 fn hand_over(datagram: [u8], sender: net.Peer, edit collector: Collector) {
@@ -103,7 +102,7 @@ fn main() -> u8 {
   Console.line("listening on {options.listen.line_with_port(port)}")
 
   var collector = Collector.new(SecretKey.random(), options.capacity)
-  with Backlog = pipeline.new_backlog(options.backlog) {
+  with Backlog = Queue.new(options.backlog) {
     (was_told_to_stop, unsent) =
       tasks.race(() => collect(socket, edit collector), () => pipeline.deliver(options.forward))
     summary.publish(collector.totals, unsent)

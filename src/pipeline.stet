@@ -2,24 +2,21 @@
 // backlog, so that the stations are still heard while the pipeline is slow or down.
 import backoff
 import logging
-import queue
 import settings
 import tasks
+import ./backlog
 import ./link { Link, discard_interval }
+import ./report { Kind }
 
 const max_retry_delay = 2s
 
-pub shared port Backlog = queue.Queue<Text> { handle }
+pub shared port Backlog = backlog.Queue { offer, take_first, size, close, is_closed }
 
-pub fn new_backlog(capacity: Size) -> queue.Queue<Text> { queue.Queue<Text>.new(capacity) }
-
-fn backlog(take request: queue.Request<Text>) -> queue.Response<Text> { Backlog.handle(request) }
-
-// Queues a line for the pipeline, without waiting. Returns false if the backlog is full.
-pub fn forward(line: Str) -> Bool { queue.try_put(backlog, "{line}\n") }
+// Queues a line for the pipeline, without waiting. Returns false if the backlog has no room for it.
+pub fn forward(line: Str, kind: Kind) -> Bool { Backlog.offer("{line}\n", kind) }
 
 // Lets `deliver` return once it has emptied the backlog.
-pub fn close_backlog() { queue.close(backlog) }
+pub fn close_backlog() { Backlog.close() }
 
 // Sends the backlog's lines until it's closed and empty and the pipeline has hung up, or the task
 // is canceled. Returns how many lines weren't sent, or are still in transit.
@@ -37,17 +34,20 @@ pub fn deliver(peer: settings.Peer) -> Int {
     unsent += open.lines_in_transit()
   }
 
-  unsent + queue.drain(backlog).size
+  unsent + Backlog.size()
 }
 
 // Returns none once the backlog is closed and empty, or the task is canceled.
 fn next_line(edit connection: Link?) -> Text? {
   loop {
-    match tasks.limit_waits(discard_interval, () => queue.pop(backlog)) {
-      :ok(line) => return line
-      :not_yet if not tasks.is_canceled() => drop_if_ended(edit connection)
-      :not_yet | :done => return none
-    }
+    _ = backlog.changed.wait_until(
+      discard_interval,
+      () => Backlog.size() > 0 or Backlog.is_closed(),
+    )
+    if tasks.is_canceled() { return none }
+    if Backlog.take_first() is some(line) { return line }
+    if Backlog.is_closed() { return none }
+    drop_if_ended(edit connection)
   }
 }
 

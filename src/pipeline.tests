@@ -5,7 +5,7 @@ import streams
 import system { FakeLog }
 import test_peers { PeerEvent, Server, Step, with_peers }
 
-with fake_net, Backlog = new_backlog(1000)
+with fake_net, Backlog = backlog.Queue.new(1000)
 
 // Forwards a line each second. Returns the whole lines that the pipeline read, on all of its
 // connections. `react` is the pipeline's script, which is also told whether the event ended a line.
@@ -35,7 +35,7 @@ fn lines_received(
 
 fn forward_slowly(lines: [Text]) {
   for line in lines {
-    expect forward(line)
+    expect forward(line, :original)
     _ = tasks.sleep(1s)
   }
 
@@ -96,7 +96,7 @@ test "a pipeline that won't read until its replies are read still gets every lin
   lines = List.filled_by(each(1, 100), i => "{i}".pad_end(4000, 'x'))
   listener = net.listen("127.0.0.1", 9000)
   peer = settings.parse_peer("127.0.0.1:9000") else panic("that's an address")
-  for line in lines { expect forward(line) }
+  for line in lines { expect forward(line, :original) }
 
   (unsent, received) =
     tasks.all(() => deliver(peer), () => read_after_replying(listener, lines.size))
@@ -143,7 +143,7 @@ fn shut_down_with(
 ) -> (Int, List<Text>) {
   listener = net.listen("127.0.0.1", 9000)
   peer = settings.parse_peer("127.0.0.1:9000") else panic("that's an address")
-  for line in lines { expect forward(line) }
+  for line in lines { expect forward(line, :original) }
   close_backlog()
   tasks.all(() => tasks.limit_waits(4s, () => deliver(peer)), () => pipeline(listener))
 }
@@ -253,7 +253,7 @@ test "no line is lost to connections that end within half a second, however they
   lines = List.filled_by(count, i => "{i}")
   listener = net.listen("127.0.0.1", 9000)
   peer = settings.parse_peer("127.0.0.1:9000") else panic("that's an address")
-  for line in lines { expect forward(line) }
+  for line in lines { expect forward(line, :original) }
   close_backlog()
 
   (unsent, received) = tasks.all(
