@@ -46,27 +46,32 @@ Of a datagram's bytes (src/protocol.stet has the definition, and takes RFC 3339'
 - A fingerprint is the SipHash of the time, the station and the content. Two reports give it the same input exactly when those three are the same. The key is 16 random bytes, and no datagram changes it.
 
 For every datagram, and every state of the ring:
-- A report is offered to the pipeline's backlog exactly when the ring holds neither that report nor, if it's an original, a correction for its station and time. It's offered once, as the station wrote it, and as a single line.
+- A report is offered to the pipeline's backlog exactly when the ring holds neither that report nor, if it's an original, a correction for its station and time. It's offered once, as the station wrote it, as a single line, and as a correction exactly when it's marked as one.
 - If the backlog takes it, the ring then holds it. Otherwise the ring is unchanged.
 - A correction replaces all that the ring held for its station and time.
 - The ring never exceeds its capacity. Apart from that replacement, an entry leaves only when the ring is full, no entry has an older observation time, and none that's as old has a station whose name sorts earlier.
 - A malformed datagram is never forwarded.
 - Each datagram is counted once, as forwarded, duplicate, superseded, malformed or dropped, and the count of forwarded corrections is exact. Something is passed to the log for each, unless it's an original that's forwarded.
 
+For every state of the backlog (src/backlog.stet):
+- It takes an original exactly when fewer reports than its limit are waiting, and a correction exactly when fewer than twice that are. No more than twice its limit ever wait.
+- Originals alone never get a correction refused. That takes at least as many waiting corrections as the limit.
+- Reports leave it one at a time, in the order in which they were taken. Offering one never removes or moves another.
+
 Of two datagrams in a row (src/harms.stet):
 - If the backlog takes a report, a copy that comes next isn't forwarded. If it takes a correction, nor is an original for that station and time.
 - In a new collector, a report about one station and time doesn't get the next absorbed if that's about another, even with the same fingerprint.
 
-The compiler also checks that only the code that applies those rules and the code that delivers the backlog can reach it, and that nothing calls `Udp.reply` or `Udp.send`.
+The compiler also checks that only the code that applies those rules and the code that delivers the backlog can reach it, that only the former can add to it, and that nothing calls `Udp.reply` or `Udp.send`.
 
 ### Where the proofs stop
 - "That report" means one with the same kind, station, time and fingerprint. Two different reports for one station and time have a 1 in 2^64 chance of the same fingerprint, if SipHash is as good as it's thought to be.
-- They begin when the collector is handed a datagram and the time, and end when a line is handed to the backlog or the log. That the pipeline then gets it, and gets it once, is only tested.
+- They begin when the collector is handed a datagram and the time, and end when a line leaves the backlog or is handed to the log. That the pipeline then gets it, once and in order, is only tested.
 
 ## What's only tested
-- That main hands over each datagram, including those still in the socket at SIGTERM, and uses its options.
+- That main hands over each datagram, including those still in the socket at SIGTERM, and uses its options, such as `--backlog` for the backlog's limit.
 - Which reason is given for a malformed datagram, and what the log says. The collector's decisions, totals and log lines are compared with a plain model. That has no key, so those lines show neither the key nor a fingerprint.
-- The backlog's size and order, and delivery from it: to a pipeline that's down, is behind a proxy that hangs up, stalls, closes, resets or waits for its replies to be read, and at shutdown.
+- Delivery from the backlog: to a pipeline that's down, is behind a proxy that hangs up, stalls, closes, resets or waits for its replies to be read, and at shutdown.
 - That lines lost to a reset, a close with lines unread or a shutdown are counted or warned of. The count at shutdown is also checked on real sockets.
 - The exit codes, what follows a failure of the UDP socket, and that a restart forgets the ring.
 - The built program on real sockets, with 120,000 reports sent three times each, and the largest datagrams.

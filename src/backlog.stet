@@ -8,26 +8,51 @@ pub const changed = tasks.Notify.new()
 
 pub type Limit = Int where 1 <= it <= 1_000_000_000
 
-data Waiting { line: Text, kind: Kind }
+data Waiting { line: Text, kind: ProofOnly<Kind> }
 
 pub type Queue { limit: Limit, waiting: Deque<Waiting> = Deque(), was_closed: Bool = false }
+  claim @waiting.size <= 2 * @limit
+  claim @count_of(:original) <= @limit
 
-pub fn Queue.new(limit: Limit) -> Queue { Queue { limit } }
+  // Reports come and go only by `offer` and `take_first`, and the limit never changes.
+  claim every method except [offer, take_first] { identical(@waiting, old @waiting) }
+  claim every method { @limit == old @limit }
+
+spec fn Queue.reports(self) -> [Waiting] { @waiting.into_list() }
+
+spec fn Queue.count_of(self, kind: Kind) -> Int { @reports().count(each => each.kind == kind) }
+
+pub fn Queue.new(limit: Limit) -> Queue {
+  claim result.limit == limit and result.waiting.size == 0
+
+  Queue { limit }
+}
 
 // Returns false if there's no room for a report of this kind.
 pub fn Queue.offer(edit self, take line: Text, kind: Kind) -> Bool {
+  claim result == (old @waiting.size < if kind is :correction { 2 * @limit } else { @limit })
+  claim @reports()
+    == (old self).reports()
+      + if result { [Waiting { line: old line, kind: proof_only(kind) }] } else { [] }
+
+  // Originals can't crowd a correction out. It takes a whole backlog of other corrections.
+  claim if kind is :correction and not result { @count_of(:correction) >= @limit }
+
   room = match kind {
     :original => @limit
     :correction => 2 * @limit
   }
 
   if @waiting.size >= room { return false }
-  @waiting.push_back(Waiting { line, kind })
+  @waiting.push_back(Waiting { line, kind: proof_only(kind) })
   changed.wake_all()
   true
 }
 
 pub fn Queue.take_first(edit self) -> Text? {
+  claim result == (old self).reports().first()?.line
+  claim @reports() == (old self).reports()[min(1, old @waiting.size)..]
+
   first = try @waiting.pop_front()
   take first.line
 }

@@ -53,6 +53,11 @@ pub fn Collector.receive(edit self, datagram: [u8], sender: Str, now: Moment) {
     protocol.is_well_formed(datagram, now) and line == protocol.line_of(datagram)
   }
 
+  // It's offered as a correction exactly when the station marked it as one.
+  claim before pipeline.forward(_, kind) {
+    (kind is :correction) == (protocol.fields_of(datagram).kind == "COR")
+  }
+
   // A report is forwarded exactly when the ring holds neither it nor its correction.
   claim every report.parse(_, _) returned parsed {
     (pipeline.forward called) == is_wanted(old @ring, (old self).entry_for(parsed))

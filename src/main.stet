@@ -22,6 +22,7 @@ import ./summary
 // No report gets past the collector's rules.
 claim never uses pipeline.forward except [Collector.receive]
 claim never uses Backlog except [pipeline.forward, pipeline.close_backlog, pipeline.deliver]
+claim never uses Backlog.offer except [pipeline.forward]
 claim never uses link.Link.write_line except [pipeline.deliver]
 
 // Nothing is sent to a station.

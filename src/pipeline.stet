@@ -13,7 +13,12 @@ const max_retry_delay = 2s
 pub shared port Backlog = backlog.Queue { offer, take_first, size, close, is_closed }
 
 // Queues a line for the pipeline, without waiting. Returns false if the backlog has no room for it.
-pub fn forward(line: Str, kind: Kind) -> Bool { Backlog.offer("{line}\n", kind) }
+pub fn forward(line: Str, kind: Kind) -> Bool {
+  claim before Backlog.offer(text, as_kind) { text == line + "\n" and as_kind == kind }
+  claim Backlog.offer.calls.size == 1 and result == (Backlog.offer returned true)
+
+  Backlog.offer("{line}\n", kind)
+}
 
 // Lets `deliver` return once it has emptied the backlog.
 pub fn close_backlog() { Backlog.close() }
