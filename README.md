@@ -75,4 +75,5 @@ The compiler also checks that only the code that applies those rules and the cod
 - That lines lost to a reset, a close with lines unread or a shutdown are counted or warned of. The count at shutdown is also checked on real sockets.
 - The exit codes, what follows a failure of the UDP socket, and that a restart forgets the ring.
 - The built program on real sockets, with 120,000 reports sent three times each, and the largest datagrams.
+- The built program with the default backlog filled to both of its limits.
 - The built program with a log whose reader resumes late, stays stuck or hangs up: it goes on forwarding, exits, and gives exact totals.

@@ -230,6 +230,15 @@ test "a correction that got past a full backlog counts as unsent at shutdown" {
   })
 }
 
+test "the largest backlog is allowed, and takes both kinds of report" {
+  with_collector(["--backlog", "1000000000"], () => {
+    lines = [original("A"), original("B"), correction("A")]
+    send_in_turn(lines)
+    start_pipeline()
+    expect forwarded() == lines
+  })
+}
+
 type SmallBacklog = Int where 1 <= it <= 3
 type Arrival = new_original | correction_of_previous | correction_of_unseen
 type Outage = List<Arrival> where it.size <= 12
@@ -306,6 +315,7 @@ test "a bad option exits with 2" {
       "--listen 127.0.0.1:8090 --forward nowhere",
       "--listen 127.0.0.1:8090 --forward 127.0.0.1:9000 --capacity 0",
       "--listen 127.0.0.1:8090 --forward 127.0.0.1:9000 --backlog 0",
+      "--listen 127.0.0.1:8090 --forward 127.0.0.1:9000 --backlog 1000000001",
     )
     expect scenarios.run_command(options).exit_code == 2
   })

@@ -266,3 +266,33 @@ test "no line is lost to connections that end within half a second, however they
   expect unsent == 0
   expect received == lines
 }
+
+test "while several tasks overfill the backlog, the lines that it takes arrive once, in order"
+    with Backlog = backlog.Queue.new(2), Log = FakeLog.new() {
+  listener = net.listen("127.0.0.1", 9000)
+  peer = settings.parse_peer("127.0.0.1:9000") else panic("that's an address")
+  (_, unsent, received) = simulate(
+    only: [],
+    () => tasks.all(
+      () => {
+        tasks.map_index(3, offer_in_turn)
+        close_backlog()
+      },
+      () => deliver(peer),
+      () => read_and_reply(listener, 0s),
+    ),
+  )
+
+  taken = Backlog.offer.calls.filter(call => call.result == true).map(call => call.args.line)
+  expect unsent == 0
+  expect received.map(line => "{line}\n") == taken
+  expect 5 < taken.size < Backlog.offer.calls.size
+}
+
+// Goes on past the time that a new connection has to last, so it meets a backlog that's emptying.
+fn offer_in_turn(station: Int) {
+  for i in 0..8 {
+    _ = forward("{station}-{i}", if (station + i) % 2 == 0 { :original } else { :correction })
+    _ = tasks.sleep(100ms)
+  }
+}
