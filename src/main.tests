@@ -448,3 +448,13 @@ test "the backlog is still delivered after the socket has failed" {
     expect since.exit_codes() == [1] and not since.was_logged("left unsent")
   })
 }
+
+test "a socket that fails while it's being emptied at SIGTERM is logged, and the exit code is 1" {
+  with_collector(() => {
+    since = checkpoint()
+    Udp.receive_now.answer_next(:closed)
+    send_sigterm()
+    expect since.was_logged("the socket failed")
+    expect since.exit_codes() == [1]
+  })
+}
