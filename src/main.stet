@@ -79,6 +79,11 @@ fn empty_socket(socket: net.Socket, edit collector: Collector) {
 // Receives until it's told to stop, and then gives the backlog time to empty. Returns false if the
 // socket failed instead.
 fn collect(socket: net.Socket, edit collector: Collector) -> Bool {
+  // No failure of the socket passes for a clean stop.
+  claim result
+    == not (Udp.receive returned :closed | :malformed or Udp.receive_now returned :closed)
+  claim result or logging.error called
+
   was_told_to_stop = tasks.cancel_when(
     () => receive_datagrams(socket, edit collector),
     () => { _ = Signal.wait_for_term() },
