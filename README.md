@@ -64,9 +64,11 @@ Of two datagrams in a row (src/harms.stet):
 
 The compiler also checks that only the code that applies those rules and the code that delivers the backlog can reach it, that only the former can add to it, and that nothing calls `Udp.reply` or `Udp.send`.
 
+If a read of the UDP socket reports that it has failed, an error is passed to the log, and main is told that the stop wasn't clean. The exit code that follows is only tested.
+
 ### Where the proofs stop
 - "That report" means one with the same kind, station, time and fingerprint. Two different reports for one station and time have a 1 in 2^64 chance of the same fingerprint, if SipHash is as good as it's thought to be.
-- They begin when the collector is handed a datagram and the time, and end when a line leaves the backlog or is handed to the log. That the pipeline then gets it, once and in order, is only tested.
+- Those about reports begin when the collector is handed a datagram and the time, and end when a line leaves the backlog or is handed to the log. That the pipeline then gets it, once and in order, is only tested.
 
 ## What's only tested
 - That main hands over each datagram, including those still in the socket at SIGTERM, and uses its options, such as `--backlog` for the backlog's limit.

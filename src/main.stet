@@ -66,18 +66,24 @@ fn receive_datagrams(socket: net.Socket, edit collector: Collector) -> Bool {
   }
 }
 
-// Receives the datagrams that have already arrived.
-fn empty_socket(socket: net.Socket, edit collector: Collector) {
+// Receives the datagrams that have already arrived. Returns false if the socket failed.
+fn empty_socket(socket: net.Socket, edit collector: Collector) -> Bool {
   for _ in 0..max_waiting_datagrams {
     var datagram = List<u8>()
-    :ok(_, sender) = Udp.receive_now(socket, edit datagram, max_udp_size) else return
-    hand_over(datagram, sender, edit collector)
+    match Udp.receive_now(socket, edit datagram, max_udp_size) {
+      :ok(_, sender) => hand_over(datagram, sender, edit collector)
+      :empty | :refused => break
+      :closed => return false
+    }
+
     _ = tasks.sleep(0s)  // This lets the backlog be delivered meanwhile.
   }
+
+  true
 }
 
 // Receives until it's told to stop, and then gives the backlog time to empty. Returns false if the
-// socket failed instead.
+// socket failed.
 fn collect(socket: net.Socket, edit collector: Collector) -> Bool {
   // No failure of the socket passes for a clean stop.
   claim result
@@ -88,15 +94,12 @@ fn collect(socket: net.Socket, edit collector: Collector) -> Bool {
     () => receive_datagrams(socket, edit collector),
     () => { _ = Signal.wait_for_term() },
   )
-  if was_told_to_stop {
-    empty_socket(socket, edit collector)
-  } else {
-    logging.error("the socket failed")
-  }
+  has_stopped_cleanly = was_told_to_stop and empty_socket(socket, edit collector)
+  if not has_stopped_cleanly { logging.error("the socket failed") }
 
   pipeline.close_backlog()
   _ = tasks.sleep(shutdown_timeout)  // This is canceled as soon as the backlog has been delivered.
-  was_told_to_stop
+  has_stopped_cleanly
 }
 
 // The exit code is 2 for a bad option, and 1 for any other failure.
@@ -109,9 +112,9 @@ fn main() -> u8 {
 
   var collector = Collector.new(SecretKey.random(), options.capacity)
   with Backlog = Queue.new(options.backlog) {
-    (was_told_to_stop, unsent) =
+    (has_stopped_cleanly, unsent) =
       tasks.race(() => collect(socket, edit collector), () => pipeline.deliver(options.forward))
     summary.publish(collector.totals, unsent)
-    if was_told_to_stop and unsent == 0 { 0 } else { 1 }
+    if has_stopped_cleanly and unsent == 0 { 0 } else { 1 }
   }
 }
