@@ -286,13 +286,13 @@ test "while several tasks overfill the backlog, the lines that it takes arrive o
   taken = Backlog.offer.calls.filter(call => call.result == true).map(call => call.args.line)
   expect unsent == 0
   expect received.map(line => "{line}\n") == taken
-  expect 5 < taken.size < Backlog.offer.calls.size
+  expect taken.size == 3 * 8 and Backlog.offer returned false
 }
 
-// Goes on past the time that a new connection has to last, so it meets a backlog that's emptying.
+// Sends each line again until it's taken, so it meets the backlog both full and emptying.
 fn offer_in_turn(station: Int) {
   for i in 0..8 {
-    _ = forward("{station}-{i}", if (station + i) % 2 == 0 { :original } else { :correction })
-    _ = tasks.sleep(100ms)
+    kind: Kind = if (station + i) % 2 == 0 { :original } else { :correction }
+    while not forward("{station}-{i}", kind) { _ = tasks.sleep(100ms) }
   }
 }
