@@ -9,8 +9,10 @@
 6. A malformed datagram is counted and logged, and never forwarded.
 7. Originals alone can never fill the backlog so far that a correction is dropped.
 8. No more than twice `--backlog` reports ever wait, and those that are taken reach the pipeline in the order in which they arrived.
+9. With `--state`, no stop or crash makes the pipeline get a report again while it's in the ring, or get an original after a correction of it that's still in the ring.
+10. With `--state`, after a stop by SIGTERM or SIGINT, a collector with the same options judges each datagram as if it had never stopped, and sends each kept report once, in order.
 
-Rules 2 and 4 give way only when the backlog has no room for the report, as below.
+Rules 2 and 4 give way only when the backlog has no room for the report, as below. Rule 8's reports can be lost to a broken connection, as below, or to a crash, as README.md says.
 
 ## Other rules
 - Two reports are identical if they have the same kind, station, instant (to the microsecond) and content. Case matters, and the sender's address, the time's spelling and the line ending don't. So a correction with its original's content is still forwarded.
@@ -20,14 +22,25 @@ Rules 2 and 4 give way only when the backlog has no room for the report, as belo
 - Of different corrections for one station and time, the last to arrive stands. So a late copy of an earlier one is forwarded again, since it can't be told from a station that corrects back.
 - A correction for a station and time that the ring doesn't hold is forwarded and held.
 - A full ring evicts before it adds, so even a report that's older than all the others is held until the next eviction. Among equally old entries, the station whose name sorts first, byte by byte, goes first. Among one station's different originals for that time, any one may go.
-- The ring, the key and the backlog are only in memory. After a restart or an eviction, a copy is forwarded again.
+- After an eviction, a copy is forwarded again. So it is after a restart without `--state`, which saves nothing.
 - The backlog takes an original only while fewer than `--backlog` reports are waiting. It takes a correction while fewer than twice that are, whether or not the ring holds its station and time. Reports of both kinds count toward both limits, but the one that's being sent doesn't.
 - A correction that's taken keeps its place in the order of arrival, and nothing that's waiting is removed for it.
 - A report of either kind that finds no room is counted as dropped and logged. It leaves the ring as it was, so a later copy gets another chance.
 - The collector retries an unreachable pipeline at least every 2 seconds, plus the time that each try takes, and waits for a slow one as long as it needs.
 - Nothing is written to a new connection for half a second. If the pipeline, or a proxy in front of it, closes even its own side in that time, it counts as unreachable.
 - The pipeline acknowledges nothing, and whatever it sends is ignored. Lines that were in transit when a connection broke are lost rather than sent twice, and the stations' copies of them are still absorbed. The log then has an error, with the number that the pipeline's machine hadn't acknowledged. Those that it had, but the pipeline hadn't read, can't be counted.
-- On SIGTERM or SIGINT, the datagrams that have already arrived are handled, and later ones are lost. Then the pipeline gets 4 seconds to read the backlog and close the connection. If it hasn't closed by then, there's a warning. If reports are left, their number is logged and the exit code is 1. That includes those that the pipeline's machine hasn't acknowledged, though they may yet arrive. A bad option exits with 2.
+- On SIGTERM or SIGINT, the datagrams that have already arrived are handled, and later ones are lost. Then the pipeline gets 4 seconds to read the backlog and close the connection. If it hasn't closed by then, there's a warning. If reports are left and aren't kept by `--state`, their number is logged and the exit code is 1. That includes those that the pipeline's machine hasn't acknowledged, though they may yet arrive. A bad option exits with 2.
 - If the UDP socket fails, the collector logs "the socket failed", delivers its backlog as on SIGTERM, gives its totals and exits with 1, so that a supervisor restarts it. That holds even if it fails while the last datagrams are read at shutdown.
 - The log shows the first 1,000 bytes of a report, and the first 80 of a malformed datagram. If its reader falls far behind, lines are dropped, but the totals stay exact.
 - At shutdown, the log's reader gets 5 seconds to catch up, so that the log can end with the totals. If it doesn't, or has gone, the totals and the number left unsent are printed on standard output. A stuck reader delays the exit by about 10 seconds, and doesn't change its code.
+
+## Other rules, with `--state`
+- A missing folder is created. One that has none of the collector's files starts a new collector, with a new random key, and other files in it are ignored. Only the collector's user can read what's saved.
+- Before it handles a datagram, the collector logs `restored ring=R backlog=B`. Restored reports go to the pipeline ahead of new ones. The first is the one being sent, and the rest count toward both of the backlog's limits. The totals start at 0, and don't count them.
+- A saved ring that exceeds `--capacity` is evicted in the usual order until it fits, and a later start doesn't bring those entries back. Waiting reports stay.
+- If the saved reports after the first are more than twice `--backlog`, or more than `--backlog` of them are originals, the collector names the smallest `--backlog` that fits, and exits with 2.
+- If the folder is damaged, can't be read or written, or is in use, the collector says which and exits with 1. A start that's refused, or that can't listen, loses nothing that was saved.
+- At shutdown, each report that hasn't been written to the pipeline in full is kept, and their number is logged, or printed with the totals if the log is stuck. They don't make the exit code 1. Lines in transit still count as unsent, and aren't sent again.
+- After a crash that came while it was receiving datagrams, the next start warns that the last run didn't stop cleanly. It also warns after one during the 4 seconds of a shutdown, but not after a failed socket.
+- A report is only written to the pipeline once it's on the disk, so a slow disk holds reports up in the backlog.
+- If saving fails, or the disk takes over 30 seconds, the collector logs "the state could not be saved", stops receiving, gives its totals and exits with 1. That counts as a crash, so no report is called kept, and only lines in transit are called unsent. The pipeline still gets up to 4 seconds to read what was already cleared for it.
