@@ -64,6 +64,19 @@ pub fn Ring.new(capacity: Capacity) -> Ring {
   Ring { capacity, held: sorted.SortedMap.new() }
 }
 
+pub fn Ring.size(self) -> Size { @held.size }
+
+// The oldest comes first.
+pub fn Ring.each_entry<E>(self, visit: fn(Entry) fails E) {
+  for row in @held.iter() { visit(row.key) }
+}
+
+// Evicts in the usual order until it fits.
+pub fn Ring.resize(edit self, capacity: Capacity) {
+  while @held.size > capacity { _ = @held.pop_first() }
+  @capacity = capacity
+}
+
 pub fn Ring.judge(self, entry: Entry) -> Verdict {
   claim (result is :duplicate) == @holds(entry)
   claim (result is :superseded)

@@ -64,3 +64,15 @@ test "a correction supersedes only the originals of its own station and time" {
   expect ring.judge(entry_at(3)) == :fresh
   expect ring.judge(entry_at(2, "B")) == :fresh
 }
+
+test "a ring that's made smaller evicts in the usual order, and a larger one keeps all" {
+  in_order = [entry_at(1, "Z"), entry_at(2, "A"), entry_at(2, "B"), entry_at(3, "A")]
+  var ring = ring_of(4, in_order.reversed()), visited = List<Entry>()
+  capacity = each(1, 2, 3, 4, 5)
+  ring.resize(capacity)
+  ring.each_entry(entry => visited.push(entry))
+  expect visited == in_order.last_items(capacity)
+
+  ring.remember(entry_at(9))
+  expect ring.size() == capacity
+}
