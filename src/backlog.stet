@@ -8,7 +8,8 @@ pub const changed = tasks.Notify.new()
 
 pub type Limit = Int where 1 <= it <= 1_000_000_000
 
-data Waiting { line: Text, kind: ProofOnly<Kind> }
+// With --state, the saved image shares the line, which can be large.
+pub data Waiting { line: Frozen<Text>, kind: Kind }
 
 pub type Queue { limit: Limit, waiting: Deque<Waiting> = Deque(), was_closed: Bool = false }
   claim @waiting.size <= 2 * @limit
@@ -28,12 +29,22 @@ pub fn Queue.new(limit: Limit) -> Queue {
   Queue { limit }
 }
 
+// The least limit under which all of these may wait.
+pub fn smallest_limit(waiting: Deque<Waiting>) -> Int {
+  max(waiting.size.ceil_div(2), waiting.count(each => each.kind == :original))
+}
+
+// Takes over an earlier run's reports. Returns none if the limit is too small for them.
+pub fn Queue.restore(limit: Limit, take waiting: Deque<Waiting>) -> Queue? {
+  if limit < smallest_limit(waiting) { return none }
+  Queue { limit, waiting }
+}
+
 // Returns false if there's no room for a report of this kind.
-pub fn Queue.offer(edit self, take line: Text, kind: Kind) -> Bool {
+pub fn Queue.offer(edit self, take line: Frozen<Text>, kind: Kind) -> Bool {
   claim result == (old @waiting.size < if kind is :correction { 2 * @limit } else { @limit })
   claim @reports()
-    == (old self).reports()
-      + if result { [Waiting { line: old line, kind: proof_only(kind) }] } else { [] }
+    == (old self).reports() + if result { [Waiting { line: old line, kind }] } else { [] }
 
   // Originals can't crowd a correction out. It takes a whole backlog of other corrections.
   claim if kind is :correction and not result { @count_of(:correction) >= @limit }
@@ -44,12 +55,12 @@ pub fn Queue.offer(edit self, take line: Text, kind: Kind) -> Bool {
   }
 
   if @waiting.size >= room { return false }
-  @waiting.push_back(Waiting { line, kind: proof_only(kind) })
+  @waiting.push_back(Waiting { line, kind })
   changed.wake_all()
   true
 }
 
-pub fn Queue.take_first(edit self) -> Text? {
+pub fn Queue.take_first(edit self) -> Frozen<Text>? {
   claim result == (old self).reports().first()?.line
   claim @reports() == (old self).reports()[min(1, old @waiting.size)..]
 

@@ -79,7 +79,7 @@ fn Collector.remembers(self, sent: Sent) -> Bool {
 
 fn take_backlog() -> List<Text> {
   var lines = List<Text>()
-  while pipeline.Backlog.take_first() is some(line) { lines.push(line) }
+  while pipeline.Backlog.take_first() is some(line) { lines.push(line.value) }
   lines
 }
 

@@ -14,21 +14,22 @@ pub shared port Backlog = backlog.Queue { offer, take_first, size, close, is_clo
 
 // Queues a line for the pipeline, without waiting. Returns false if the backlog has no room for it.
 pub fn forward(line: Str, kind: Kind) -> Bool {
-  claim before Backlog.offer(text, as_kind) { text == line + "\n" and as_kind == kind }
+  claim before Backlog.offer(text, as_kind) { text.value == line + "\n" and as_kind == kind }
   claim Backlog.offer.calls.size == 1 and result == (Backlog.offer returned true)
 
-  Backlog.offer("{line}\n", kind)
+  Backlog.offer(Frozen.of("{line}\n"), kind)
 }
 
 // Lets `deliver` return once it has emptied the backlog.
 pub fn close_backlog() { Backlog.close() }
 
 // Sends the backlog's lines until it's closed and empty and the pipeline has hung up, or the task
-// is canceled. Returns how many lines weren't sent, or are still in transit.
-pub fn deliver(peer: settings.Peer) -> Int {
+// is canceled. Returns how many lines weren't sent, or are still in transit. `first` is a line
+// that an earlier run was sending, which goes ahead of the backlog and takes no room in it.
+pub fn deliver(peer: settings.Peer, take first: Frozen<Text>? = none) -> Int {
   var connection: Link? = none, unsent = 0
-  while next_line(edit connection) is some(line) {
-    if not send_with_retries(edit connection, peer, line) {
+  while (first.take() else next_line(edit connection)) is some(line) {
+    if not send_with_retries(edit connection, peer, line.value) {
       unsent += 1
       break
     }
@@ -43,7 +44,7 @@ pub fn deliver(peer: settings.Peer) -> Int {
 }
 
 // Returns none once the backlog is closed and empty, or the task is canceled.
-fn next_line(edit connection: Link?) -> Text? {
+fn next_line(edit connection: Link?) -> Frozen<Text>? {
   loop {
     _ = backlog.changed.wait_until(
       discard_interval,

@@ -283,7 +283,8 @@ test "while several tasks overfill the backlog, the lines that it takes arrive o
     ),
   )
 
-  taken = Backlog.offer.calls.filter(call => call.result == true).map(call => call.args.line)
+  taken =
+    Backlog.offer.calls.filter(call => call.result == true).map(call => copy call.args.line.value)
   expect unsent == 0
   expect received.map(line => "{line}\n") == taken
   expect taken.size == 3 * 8 and Backlog.offer returned false
@@ -295,4 +296,15 @@ fn offer_in_turn(station: Int) {
     kind: Kind = if (station + i) % 2 == 0 { :original } else { :correction }
     while not forward("{station}-{i}", kind) { _ = tasks.sleep(100ms) }
   }
+}
+
+test "the line that an earlier run was sending goes ahead of the backlog" {
+  listener = net.listen("127.0.0.1", 9000)
+  peer = settings.parse_peer("127.0.0.1:9000") else panic("that's an address")
+  for line in ["two", "three"] { expect forward(line, :original) }
+  close_backlog()
+  (unsent, received) =
+    tasks.all(() => deliver(peer, Frozen.of("one\n")), () => read_and_reply(listener, 0s))
+  expect unsent == 0
+  expect received == three
 }
