@@ -5,7 +5,7 @@ import ./report { Report }
 
 pub type SecretKey { bytes: secret [u8; 16] }
 
-// The ring doesn't outlast the process, so each run can have a new key that's never stored.
+// A key lasts as long as its ring does.
 pub fn SecretKey.random() -> SecretKey {
   claim last Random.bytes(16) returned drawn and drawn == result.bytes
 
@@ -13,6 +13,11 @@ pub fn SecretKey.random() -> SecretKey {
   for i, byte in Random.bytes(16) { bytes[i] = byte }
   SecretKey { bytes }
 }
+
+// Only for the state folder, which no other user can read.
+pub fn SecretKey.to_saved(self) -> [u8; 16] { reveal @bytes }
+
+pub fn SecretKey.from_saved(bytes: [u8; 16]) -> SecretKey { SecretKey { bytes } }
 
 // What's hashed. The kind isn't in it, since the ring keeps that beside the fingerprint.
 pub spec fn message_of(received: Report) -> [u8] {

@@ -1,0 +1,87 @@
+// What the state folder holds. It's saved as a series of batches, and applying those in order gives
+// the image that a restart begins from. A crash keeps or loses each batch whole, so the ring and
+// the backlog always agree on which reports were taken.
+import bytes { Bytes }
+import ./backlog { Waiting }
+import ./fingerprint { SecretKey }
+import ./ring { Capacity, Entry, Ring }
+
+// A checkpoint is cut into batches of these sizes, so that datagrams are handled in between.
+const entries_per_batch = 1000
+const lines_per_batch = 100
+
+pub data Start { key: [u8; 16], capacity: Capacity }
+
+// Its fields take effect in this order.
+pub data Batch {
+  start: Start? = none,          // A run began.
+  remembered: List<Entry> = [],  // added to the ring
+  queued: List<Waiting> = [],    // added to the backlog
+  sent: Size = 0,                // how many lines left its front since the batch before
+  cleared: Size = 0,             // how many of the next may be sent before another batch is saved
+  has_stopped: Bool = false,     // The run ended cleanly.
+}
+
+pub Batch is Bytes
+
+pub data Image {
+  key: SecretKey,
+  ring: Ring,
+  lines: Deque<Waiting> = Deque(),  // The first is the one that's being sent.
+  cleared: Size = 0,                // how many of the first may have been sent already
+  is_running: Bool = false,
+}
+
+pub fn Image.new(capacity: Capacity) -> Image {
+  Image { key: SecretKey.random(), ring: Ring.new(capacity) }
+}
+
+// The batch that begins a run.
+pub fn Image.start_batch(self, capacity: Capacity) -> Batch {
+  Batch { start: Start { key: @key.to_saved(), capacity } }
+}
+
+// Returns false if no run could have saved this batch next. The image is then of no use.
+pub fn Image.apply(edit self, batch: Batch) -> Bool {
+  if batch.start is some(start) {
+    @key = SecretKey.from_saved(start.key)
+    @ring.resize(start.capacity)
+    @is_running = true
+
+    // Nothing says whether these were sent, and losing a line is better than sending it twice.
+    @drop_cleared(@cleared)
+  }
+
+  if not @is_running or batch.sent > @cleared { return false }
+  for entry in batch.remembered {
+    if @ring.judge(entry) is not :fresh { return false }
+    @ring.remember(entry)
+  }
+
+  for line in batch.queued { @lines.push_back(line) }
+  @drop_cleared(batch.sent)
+  @cleared = batch.cleared
+  @is_running = not batch.has_stopped
+  @cleared <= @lines.size
+}
+
+fn Image.drop_cleared(edit self, count: Size) {
+  @cleared = Size.of(@cleared - count) else panic("only cleared lines are dropped")
+  for _ in 0..count { @lines.pop_front() }
+}
+
+// Passes on the batches of a checkpoint, which make a new image equal to this one.
+pub fn Image.each_batch<E>(self, put: fn(Batch) fails E) {
+  var batch = @start_batch(@ring.capacity)
+  @ring.each_entry(entry => {
+    batch.remembered.push(entry)
+    if batch.remembered.size == entries_per_batch { put(replace(edit batch, Batch {})) }
+  })
+
+  for line in @lines {
+    batch.queued.push(line)
+    if batch.queued.size == lines_per_batch { put(replace(edit batch, Batch {})) }
+  }
+
+  put(Batch { ..batch, cleared: @cleared, has_stopped: not @is_running })
+}
