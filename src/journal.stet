@@ -1,0 +1,142 @@
+// Gathers changes into batches for the disk, and says when a line may be sent.
+//
+// The disk and the pipeline can't be written in one step. So lines are first saved as *cleared*,
+// which means that a restart won't send them, and only then sent. A crash loses those that were
+// cleared and not yet sent, so they're few, and are taken back if their connection ends.
+import tasks
+import ./backlog { Waiting }
+import ./image { Batch }
+import ./ring { Entry }
+
+// The most lines that a crash can lose. Each wait for the disk lets this many be sent.
+const max_cleared = 100
+
+// This many lines are saved at once, since writing a large batch would hold up the datagrams.
+const full_batch_size = 100
+
+// Woken when there may be more to save.
+pub const changed = tasks.Notify.new()
+
+// Woken when a batch has been saved, or couldn't be.
+pub const settled = tasks.Notify.new()
+
+pub shared port Journal = Ledger {
+  note_entry,
+  note_line,
+  ask_to_send,
+  note_sent,
+  take_back,
+  close,
+  has_changes,
+  is_urgent,
+  take_batch,
+  confirm,
+  note_failure,
+  has_failed,
+  unsent,
+}
+
+default Journal = Ledger.off()
+
+type Delivery =
+  | unconnected
+  | asking  // It has a connection, and a line to write.
+  | sending
+
+// Its counts are of lines that haven't been sent, from the front of the backlog.
+pub type Ledger {
+  is_on: Bool,
+  next: Batch = Batch {},
+  saved: Size = 0,     // on the disk
+  saving: Size = 0,    // in the batch that's on its way there
+  promised: Size = 0,  // cleared by the latest batch, which may still be on its way
+  cleared: Size = 0,   // cleared whether or not that batch arrives
+  delivery: Delivery = :unconnected,
+  was_failure: Bool = false,
+}
+
+// Without --state, nothing is noted and no line has to wait.
+pub fn Ledger.off() -> Ledger { Ledger { is_on: false } }
+
+pub fn Ledger.new(restored_lines: Size) -> Ledger { Ledger { is_on: true, saved: restored_lines } }
+
+pub fn Ledger.note_entry(edit self, entry: Entry) {
+  if @is_on { @next.remembered.push(entry) }
+}
+
+pub fn Ledger.note_line(edit self, line: Waiting) {
+  if not @is_on { return }
+  @next.queued.push(line)
+  changed.wake_all()
+}
+
+// Returns whether the next line may be written now. If not, ask again once a batch has settled.
+pub fn Ledger.ask_to_send(edit self) -> Bool {
+  if not @is_on or @cleared > 0 { return true }
+  @delivery = :asking
+  changed.wake_all()
+  false
+}
+
+// The next line has been written in full.
+pub fn Ledger.note_sent(edit self) {
+  if not @is_on { return }
+  @cleared = Size.of(@cleared - 1) else panic("only a cleared line is sent")
+  @promised -= 1
+  @saved -= 1
+  @next.sent += 1
+  @delivery = :sending
+}
+
+// The connection has ended, so the lines that were cleared for it have to survive a crash again.
+pub fn Ledger.take_back(edit self) {
+  @delivery = :unconnected
+  changed.wake_all()
+}
+
+// Makes the next batch the last.
+pub fn Ledger.close(edit self) {
+  @next.has_stopped = true
+  @take_back()
+}
+
+pub fn Ledger.has_changes(self) -> Bool { not @next.queued.is_empty() or @is_urgent() }
+
+pub fn Ledger.is_urgent(self) -> Bool {
+  @next.has_stopped or @next.queued.size >= full_batch_size or match @delivery {
+    :unconnected => @promised > 0
+    :asking => @cleared == 0
+    :sending => false
+  }
+}
+
+// A line is only cleared after the batch that queued it. If the disk refuses a batch but keeps it
+// anyway, its new reports are then still sent by the next run.
+pub fn Ledger.take_batch(edit self) -> Batch {
+  @promised = match @delivery {
+    :unconnected => 0
+    :asking => min(@saved, max_cleared)
+    :sending => @promised
+  }
+
+  @cleared = min(@cleared, @promised)
+  @saving = @next.queued.size
+  Batch { ..replace(edit @next, Batch {}), cleared: @promised }
+}
+
+// The batch that was taken last is on the disk.
+pub fn Ledger.confirm(edit self) {
+  @saved += replace(edit @saving, 0)
+  @cleared = @promised
+  settled.wake_all()
+}
+
+pub fn Ledger.note_failure(edit self) {
+  @was_failure = true
+  settled.wake_all()
+}
+
+pub fn Ledger.has_failed(self) -> Bool { @was_failure }
+
+// How many lines haven't been written in full.
+pub fn Ledger.unsent(self) -> Int { @saved + @saving + @next.queued.size }
