@@ -3,6 +3,7 @@ part harms
 
 import logging
 import ./fingerprint { SecretKey }
+import ./journal { Journal }
 import ./pipeline
 import ./protocol
 import ./report
@@ -120,6 +121,8 @@ pub fn Collector.receive(edit self, datagram: [u8], sender: Str, now: Moment) {
     return log_report(:error, "dropped a report, as the backlog is full", received, sender)
   }
 
+  // Nothing has waited since the line was noted, so the two are saved in one batch.
+  Journal.note_entry(entry)
   @ring.remember(entry)
   @totals.forwarded += 1
   if received.kind is :correction {

@@ -1,10 +1,12 @@
 // Forwards reports to the ingest pipeline, in order, as lines on one TCP connection. They wait in a
 // backlog, so that the stations are still heard while the pipeline is slow or down.
 import backoff
+import error
 import logging
 import settings
 import tasks
-import ./backlog
+import ./backlog { Waiting }
+import ./journal { Journal }
 import ./link { Link, discard_interval }
 import ./report { Kind }
 
@@ -17,7 +19,10 @@ pub fn forward(line: Str, kind: Kind) -> Bool {
   claim before Backlog.offer(text, as_kind) { text.value == line + "\n" and as_kind == kind }
   claim Backlog.offer.calls.size == 1 and result == (Backlog.offer returned true)
 
-  Backlog.offer(Frozen.of("{line}\n"), kind)
+  text = Frozen.of("{line}\n")
+  if not Backlog.offer(text, kind) { return false }
+  Journal.note_line(Waiting { line: text, kind })
+  true
 }
 
 // Lets `deliver` return once it has emptied the backlog.
@@ -81,11 +86,18 @@ fn send_with_retries(edit connection: Link?, peer: settings.Peer, line: Str) -> 
 
 // If this fails, the line's ending wasn't sent, so sending the line again doesn't repeat it.
 fn send(edit connection: Link?, peer: settings.Peer, line: Str) {
-  // A write to a connection that the pipeline has closed would succeed, and the line would be lost.
-  drop_if_ended(edit connection)
-  if connection is none { connection = Link.open(peer) }
+  loop {
+    // A write to a connection that the pipeline has closed would succeed, and the line be lost.
+    drop_if_ended(edit connection)
+    if connection is none { connection = Link.open(peer) }
+    if Journal.ask_to_send() { break }
+    _ = journal.settled.wait_until(discard_interval, () => Journal.ask_to_send())
+    if tasks.is_canceled() { fail error.other("the line wasn't cleared") }
+  }
+
   edit open = connection else panic("it has just connected")
   open.write_line(line)
+  Journal.note_sent()
 }
 
 fn drop_if_ended(edit connection: Link?) {
@@ -95,4 +107,5 @@ fn drop_if_ended(edit connection: Link?) {
 fn drop(edit connection: Link?) {
   if edit connection is some(open) { open.log_any_loss() }
   connection = none
+  Journal.take_back()
 }

@@ -308,3 +308,32 @@ test "the line that an earlier run was sending goes ahead of the backlog" {
   expect unsent == 0
   expect received == three
 }
+
+// Plays a disk that takes a second to save each batch. Returns how many lines each one cleared.
+fn save_slowly() -> List<Int> {
+  var cleared = List<Int>()
+  while journal.changed.wait_until(1m, () => Journal.is_urgent()) {
+    cleared.push(Journal.take_batch().cleared)
+    _ = tasks.sleep(1s)
+    Journal.confirm()
+  }
+
+  cleared
+}
+
+test "lines that were cleared for a connection that has ended meanwhile go to the next"
+    with Journal = journal.Ledger.new(0) {
+  listener = net.listen("127.0.0.1", 9000)
+  peer = settings.parse_peer("127.0.0.1:9000") else panic("that's an address")
+  for line in three { expect forward(line, :original) }
+  close_backlog()
+
+  (unsent, cleared, received) = tasks.all(() => deliver(peer), save_slowly, () => {
+    turn_away(listener, each(:close, :reset), 1800ms)
+    read_and_reply(listener, 0s)
+  })
+
+  expect unsent == 0 and Journal.unsent() == 0
+  expect received == three
+  expect cleared[..2] == [0, 3]
+}
