@@ -38,6 +38,11 @@ pub fn Collector.new(key: SecretKey, capacity: Capacity) -> Collector {
   Collector { key, ring: Ring.new(capacity), totals: Totals {} }
 }
 
+// Carries on with an earlier run's key and ring.
+pub fn Collector.restore(key: SecretKey, take ring: Ring) -> Collector {
+  Collector { key, ring, totals: Totals {} }
+}
+
 spec fn is_wanted(ring: Ring, entry: Entry) -> Bool {
   not ring.holds(entry) and (entry.is_correction or not ring.holds_correction_of(entry.observation))
 }

@@ -25,7 +25,7 @@ pub data Batch {
 pub Batch is Bytes
 
 pub data Image {
-  key: SecretKey,
+  key: [u8; 16],
   ring: Ring,
   lines: Deque<Waiting> = Deque(),  // The first is the one that's being sent.
   cleared: Size = 0,                // how many of the first may have been sent already
@@ -33,18 +33,18 @@ pub data Image {
 }
 
 pub fn Image.new(capacity: Capacity) -> Image {
-  Image { key: SecretKey.random(), ring: Ring.new(capacity) }
+  Image { key: SecretKey.random().to_saved(), ring: Ring.new(capacity) }
 }
 
 // The batch that begins a run.
 pub fn Image.start_batch(self, capacity: Capacity) -> Batch {
-  Batch { start: Start { key: @key.to_saved(), capacity } }
+  Batch { start: Start { key: @key, capacity } }
 }
 
 // Returns false if no run could have saved this batch next. The image is then of no use.
 pub fn Image.apply(edit self, batch: Batch) -> Bool {
   if batch.start is some(start) {
-    @key = SecretKey.from_saved(start.key)
+    @key = start.key
     @ring.resize(start.capacity)
     @is_running = true
 

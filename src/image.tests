@@ -73,7 +73,7 @@ test "a checkpoint gives the same image again" {
   var image = running_image(entries, lines), restored = Image.new(1)
   image.read_back(each(Batch { cleared: min(lines, 100) }, Batch { has_stopped: true }))
   image.each_batch(batch => restored.read_back(batch))
-  expect restored.key.to_saved() == image.key.to_saved()
+  expect restored.key == image.key
   expect restored.entries() == image.entries() and restored.ring.capacity == 5000
   expect restored.lines == image.lines
   expect (restored.cleared, restored.is_running) == (image.cleared, image.is_running)

@@ -1,4 +1,5 @@
 // collector --listen HOST:PORT --forward HOST:PORT [--capacity REPORTS] [--backlog REPORTS]
+//           [--state FOLDER]
 //
 // Receives weather reports over UDP, and forwards each one once over TCP. It never replies to a
 // station, since a sender's address can be forged.
@@ -14,9 +15,11 @@ import tasks
 import ./backlog { Limit, Queue }
 import ./collector { Collector }
 import ./fingerprint { SecretKey }
+import ./journal { Journal, Ledger }
 import ./link
 import ./pipeline { Backlog }
 import ./ring { Capacity }
+import ./state
 import ./summary
 
 // No report gets past the collector's rules.
@@ -40,12 +43,15 @@ const max_waiting_datagrams = 10_000
 const shutdown_timeout = 4s
 
 // Receives weather reports over UDP, and forwards each one once over TCP.
-data Options is cli.Cli {
-  listen: net.Address,           // where stations send their reports
-  forward: settings.Peer,        // where the ingest pipeline listens
+data Options {
+  listen: net.Address,  // where stations send their reports
+  forward: settings.Peer,  // where the ingest pipeline listens
   capacity: Capacity = 100_000,  // how many reports the ring remembers
-  backlog: Limit = 100_000,      // how many reports may wait, or twice that for a correction
+  backlog: Limit = 100_000,  // how many reports may wait, or twice that for a correction
+  state: cli.File?,  // the folder that keeps the ring, the key and the backlog across restarts
 }
+
+Options is cli.Cli { state as "--state FOLDER" }
 
 fn hand_over(datagram: [u8], sender: net.Peer, edit collector: Collector) {
   collector.receive(datagram, sender.endpoint()?.text() else "unknown", Clock.now())
@@ -102,19 +108,66 @@ fn collect(socket: net.Socket, edit collector: Collector) -> Bool {
   has_stopped_cleanly
 }
 
+// Returns whether the socket lasted, and how many lines weren't sent or are still in transit.
+fn serve(
+  socket: net.Socket,
+  options: Options,
+  edit collector: Collector,
+  first_line: Frozen<Text>? = none,
+) -> (Bool, Int) {
+  port = LocalPort.of_socket(socket) else panic("an open UDP socket has a port")
+  Console.line("listening on {options.listen.line_with_port(port)}")
+  tasks.race(
+    () => collect(socket, edit collector),
+    () => pipeline.deliver(options.forward, first_line),
+  )
+}
+
+fn run_in_memory(options: Options) -> u8 {
+  socket = net.listen_udp(options.listen.host, options.listen.port)
+  var collector = Collector.new(SecretKey.random(), options.capacity)
+  with Backlog = Queue.new(options.backlog) {
+    (has_stopped_cleanly, unsent) = serve(socket, options, edit collector)
+    summary.publish(collector.totals, unsent)
+    if has_stopped_cleanly and unsent == 0 { 0 } else { 1 }
+  }
+}
+
+// Nothing is saved until the backlog fits and the socket is open, so a refusal loses nothing.
+fn run_with_state(options: Options, path: Path) -> u8 {
+  folder = state.open(path, options.capacity) else return 1
+  var image = folder.restored()
+  (ring_size, backlog_size) = (image.ring.size(), image.lines.size)
+  first_line = image.lines.pop_front()?.line
+  smallest = backlog.smallest_limit(image.lines)
+  queue = Queue.restore(options.backlog, take image.lines) else {
+    logging.log(
+      :error,
+      "the saved reports don't fit: the smallest --backlog that fits is {smallest}",
+    )
+    return 2
+  }
+
+  socket = net.listen_udp(options.listen.host, options.listen.port)
+  var collector = Collector.restore(SecretKey.from_saved(image.key), take image.ring)
+  with Backlog = take queue, Journal = Ledger.new(backlog_size) {
+    (has_stopped_cleanly, undelivered) = folder.save_during(() => {
+      logging.log(:info, "restored", numbers: [("ring", ring_size), ("backlog", backlog_size)])
+      serve(socket, options, edit collector, first_line)
+    }) else return 1
+
+    in_transit = undelivered - Journal.unsent()
+    summary.publish(collector.totals, in_transit, kept: Journal.unsent())
+    if has_stopped_cleanly and in_transit == 0 { 0 } else { 1 }
+  }
+}
+
 // The exit code is 2 for a bad option, and 1 for any other failure.
 fn main() -> u8 {
   options = cli.read<Options>("collector")
   _serving = serving.begin()
-  socket = net.listen_udp(options.listen.host, options.listen.port)
-  port = LocalPort.of_socket(socket) else panic("an open UDP socket has a port")
-  Console.line("listening on {options.listen.line_with_port(port)}")
-
-  var collector = Collector.new(SecretKey.random(), options.capacity)
-  with Backlog = Queue.new(options.backlog) {
-    (has_stopped_cleanly, unsent) =
-      tasks.race(() => collect(socket, edit collector), () => pipeline.deliver(options.forward))
-    summary.publish(collector.totals, unsent)
-    if has_stopped_cleanly and unsent == 0 { 0 } else { 1 }
+  match options.state {
+    some(folder) => run_with_state(options, folder.path())
+    none => run_in_memory(options)
   }
 }

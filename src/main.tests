@@ -458,3 +458,146 @@ test "a socket that fails while it's being emptied at SIGTERM is logged, and the
     expect since.exit_codes() == [1]
   })
 }
+
+// The tests below are of --state.
+
+fn with_state(options: [Str] = [], scene: fn()) {
+  with_collector(["--state", "state"] + options, scene)
+}
+
+// Starts the collector again, and returns what it logged at first.
+fn restart(options: [Text] = []) -> List<Text> {
+  usual: List<Text> = [
+    "--listen", "127.0.0.1:8090", "--forward", "127.0.0.1:9000", "--state", "state",
+  ]
+  since = checkpoint()
+  scenarios.start(if options.is_empty() { [] } else { usual + options })
+  wait(100ms)
+  since.log_lines().filter(line => not line.contains("unreachable"))
+}
+
+test "after a restart with --state, copies are still absorbed" {
+  with_state(() => {
+    start_pipeline()
+    since = scenarios.Checkpoint {}
+    lines = [original("A"), correction("A"), original("B")]
+    send_in_turn(lines)
+    expect tasks.all(() => send_sigterm(), forwarded).1 == lines
+    expect since.log_lines().has("info: restored ring=0 backlog=0")
+    expect since.exit_codes() == [0] and not since.was_logged("kept")
+    scenarios.close("pipeline")
+
+    expect restart() == ["info: restored ring=2 backlog=0"]
+    start_pipeline()
+    send_in_turn(lines)
+    send_in_turn([correction("B")])
+    expect forwarded() == [correction("B")]
+    expect last_words()
+      == "info: totals forwarded=1 corrections=1 duplicates=2 superseded=1 malformed=0 dropped=0"
+  })
+}
+
+// With `--backlog 2`, and the pipeline down. Returns the reports.
+fn keep_four() -> List<Text> {
+  lines = [original("A"), original("B"), original("C"), correction("A")]
+  send_in_turn(lines)
+  since = checkpoint()
+  send_sigterm()
+  expect since.log_lines().has("info: reports were kept for the next start count=4")
+  expect not since.was_logged("unsent") and since.exit_codes() == [0]
+  lines
+}
+
+test "kept reports go ahead of new ones, and all but the first count toward the limits" {
+  with_state(["--backlog", "2"], () => {
+    kept = keep_four()
+    expect restart() == ["info: restored ring=3 backlog=4"]
+    send_in_turn([original("D"), correction("B"), correction("C")])
+    start_pipeline()
+    expect forwarded() == kept + [correction("B")]
+    expect last_words()
+      == "info: totals forwarded=1 corrections=1 duplicates=0 superseded=0 malformed=0 dropped=2"
+    expect restart() == ["info: restored ring=3 backlog=0"]
+  })
+}
+
+test "a backlog that's too small is refused, and a ring that's too small is evicted" {
+  with_state(["--backlog", "2"], () => {
+    kept = keep_four()
+    since = checkpoint()
+    expect restart(["--backlog", "1", "--capacity", "1"])
+      == ["error: the saved reports don't fit: the smallest --backlog that fits is 2"]
+    expect since.exit_codes() == [2]
+
+    expect restart(["--backlog", "2", "--capacity", "1"]) == ["info: restored ring=1 backlog=4"]
+    start_pipeline()
+    expect forwarded() == kept
+    send_in_turn([original("C")])
+    expect last_words()
+      == "info: totals forwarded=0 corrections=0 duplicates=1 superseded=0 malformed=0 dropped=0"
+  })
+}
+
+test "a smaller ring keeps the latest observations" {
+  with_state(() => {
+    start_pipeline()
+    a = "OBS A 2027-01-06T07:50:00Z temp=75"
+    b = "OBS B 2027-01-06T07:30:00Z temp=75"
+    c = "OBS C 2027-01-06T07:40:00Z temp=75"
+    send_in_turn([a, b, c])
+    expect forwarded() == [a, b, c]
+    send_sigterm()
+    scenarios.close("pipeline")
+    expect restart(["--capacity", "2"]) == ["info: restored ring=2 backlog=0"]
+    start_pipeline()
+    send_in_turn([a, c, b])
+    expect forwarded() == [b]
+    expect last_words()
+      == "info: totals forwarded=1 corrections=0 duplicates=2 superseded=0 malformed=0 dropped=0"
+  })
+}
+
+fn crash() {
+  if each(false, true) { scenarios.power_loss() } else { scenarios.kill() }
+}
+
+const warning = "warn: the last run didn't stop cleanly"
+
+test "a crash keeps the reports that have waited for a second" {
+  with_state(() => {
+    lines = [original("A"), original("B"), correction("A")]
+    send_in_turn(lines)
+    wait(each(900ms, 2s))
+    crash()
+    expect restart() == [warning, "info: restored ring=2 backlog=3"]
+    start_pipeline()
+    expect forwarded() == lines
+    send_in_turn(lines)
+    expect forwarded() == []
+    expect last_words()
+      == "info: totals forwarded=0 corrections=0 duplicates=2 superseded=1 malformed=0 dropped=0"
+    expect restart() == ["info: restored ring=2 backlog=0"]
+  })
+}
+
+test "a folder that's in use or damaged is refused" {
+  with_state(() => {
+    second = scenarios.run_command("--listen 127.0.0.1:8091 --forward 127.0.0.1:9000 --state state")
+    expect second.exit_code == 1 and second.stderr.contains("the state folder is in use")
+    start_pipeline()
+    send_in_turn([original("A")])
+    expect forwarded() == [original("A")]
+    send_sigterm()
+
+    paths = ["state/state.0", "state/state.1", "state/state.end"]
+    overwritten = paths.map(path => {
+      "x".repeat(scenarios.read_file_bytes(path)?.size else panic("the file is missing"))
+    })
+
+    for i, path in paths { scenarios.write_file(path, overwritten[i]) }
+    since = checkpoint()
+    expect restart() is [line] and line.starts_with("error: the state folder is damaged")
+    expect since.exit_codes() == [1]
+    expect paths.filter_map(path => scenarios.read_file(path)) == overwritten
+  })
+}

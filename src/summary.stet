@@ -12,20 +12,24 @@ const catch_up_timeout = 5s
 const print_timeout = 500ms
 const poll_interval = 10ms
 
-// Logs the totals, and how many reports were left unsent. If they may not reach the log's reader,
-// they go to standard output too.
-pub fn publish(totals: Totals, unsent: Int) {
+// Logs the totals, and how many reports were left unsent or kept. If they may not reach the log's
+// reader, they go to standard output too.
+pub fn publish(totals: Totals, unsent: Int, kept: Int = 0) {
   deadline = Clock.monotonic() + catch_up_timeout
   _ = wait_for_log(deadline)
   lost_before = runtime.read(:log_lost)
+  var counts = totals.by_name() + [("unsent", unsent)]
+  if kept > 0 {
+    logging.log(:info, "reports were kept for the next start", numbers: [("count", kept)])
+    counts.push(("kept", kept))
+  }
+
   if unsent > 0 {
     logging.log(:error, "reports were left unsent", numbers: [("count", unsent)])
   }
 
   logging.log(:info, "totals", numbers: totals.by_name())
-  if not wait_for_log(deadline) or runtime.read(:log_lost) != lost_before {
-    print(totals.by_name() + [("unsent", unsent)])
-  }
+  if not wait_for_log(deadline) or runtime.read(:log_lost) != lost_before { print(counts) }
 }
 
 // Returns whether the log has no lines waiting for its reader. It sleeps first, because a line that
