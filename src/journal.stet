@@ -17,8 +17,11 @@ const full_batch_size = 100
 // Woken when there may be more to save.
 pub const changed = tasks.Notify.new()
 
-// Woken when a batch has been saved, or couldn't be.
-pub const settled = tasks.Notify.new()
+// Woken when a batch has been saved.
+pub const confirmed = tasks.Notify.new()
+
+// Woken when one couldn't be, after which no more are tried.
+pub const failed = tasks.Notify.new()
 
 pub shared port Journal = Ledger {
   note_entry,
@@ -70,7 +73,7 @@ pub fn Ledger.note_line(edit self, line: Waiting) {
   changed.wake_all()
 }
 
-// Returns whether the next line may be written now. If not, ask again once a batch has settled.
+// Returns whether the next line may be written now. If not, ask again once a batch is confirmed.
 pub fn Ledger.ask_to_send(edit self) -> Bool {
   if not @is_on or @cleared > 0 { return true }
   @delivery = :asking
@@ -128,12 +131,12 @@ pub fn Ledger.take_batch(edit self) -> Batch {
 pub fn Ledger.confirm(edit self) {
   @saved += replace(edit @saving, 0)
   @cleared = @promised
-  settled.wake_all()
+  confirmed.wake_all()
 }
 
 pub fn Ledger.note_failure(edit self) {
   @was_failure = true
-  settled.wake_all()
+  failed.wake_all()
 }
 
 pub fn Ledger.has_failed(self) -> Bool { @was_failure }

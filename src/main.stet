@@ -88,6 +88,13 @@ fn empty_socket(socket: net.Socket, edit collector: Collector) -> Bool {
   true
 }
 
+fn wait_for_stop() {
+  _ = tasks.race(
+    () => Signal.wait_for_term(),
+    () => journal.failed.wait_until(forever, () => Journal.has_failed()),
+  )
+}
+
 // Receives until it's told to stop, and then gives the backlog time to empty. Returns false if the
 // socket failed.
 fn collect(socket: net.Socket, edit collector: Collector) -> Bool {
@@ -96,10 +103,8 @@ fn collect(socket: net.Socket, edit collector: Collector) -> Bool {
     == not (Udp.receive returned :closed | :malformed or Udp.receive_now returned :closed)
   claim result or logging.error called
 
-  was_told_to_stop = tasks.cancel_when(
-    () => receive_datagrams(socket, edit collector),
-    () => { _ = Signal.wait_for_term() },
-  )
+  was_told_to_stop =
+    tasks.cancel_when(() => receive_datagrams(socket, edit collector), wait_for_stop)
   has_stopped_cleanly = was_told_to_stop and empty_socket(socket, edit collector)
   if not has_stopped_cleanly { logging.error("the socket failed") }
 
@@ -157,8 +162,9 @@ fn run_with_state(options: Options, path: Path) -> u8 {
     }) else return 1
 
     in_transit = undelivered - Journal.unsent()
-    summary.publish(collector.totals, in_transit, kept: Journal.unsent())
-    if has_stopped_cleanly and in_transit == 0 { 0 } else { 1 }
+    kept = if Journal.has_failed() { 0 } else { Journal.unsent() }
+    summary.publish(collector.totals, in_transit, kept)
+    if has_stopped_cleanly and in_transit == 0 and not Journal.has_failed() { 0 } else { 1 }
   }
 }
 

@@ -601,3 +601,74 @@ test "a folder that's in use or damaged is refused" {
     expect paths.filter_map(path => scenarios.read_file(path)) == overwritten
   })
 }
+
+test "a failure to save stops the collector, and counts as a crash" {
+  with_state(() => {
+    start_pipeline()
+    send_in_turn([original("A")])
+    expect forwarded() == [original("A")]
+    wait(2s)
+    since = checkpoint()
+    scenarios.set_disk_fault(each(:full, :error))
+    send_in_turn([original("B")])
+    expect forwarded() == []
+    scenarios.close("pipeline")
+    wait(1s)
+    expect since.was_logged("error: the state could not be saved")
+    expect since.log_lines().last()
+      == "info: totals forwarded=2 corrections=0 duplicates=0 superseded=0 malformed=0 dropped=0"
+    expect since.exit_codes() == [1] and not since.was_logged("kept")
+
+    scenarios.set_disk_fault(:ok)
+    expect restart().has(warning)
+    start_pipeline()
+    send_in_turn([original("A"), original("B")])
+    expect forwarded() == [original("B")]
+  })
+}
+
+test "a failure to save loses no report that was saved, even if it comes at SIGTERM" {
+  with_state(() => {
+    send_in_turn([original("A"), original("B")])
+    wait(1s)
+    since = checkpoint()
+    scenarios.set_disk_fault(each(:full, :error))
+    if each(false, true) { send_sigterm() } else { send_in_turn([original("A"), original("C")]) }
+    wait(6s)
+    expect since.was_logged("error: the state could not be saved")
+    expect since.exit_codes() == [1] and not since.was_logged("kept")
+
+    scenarios.set_disk_fault(:ok)
+    _ = restart()
+    start_pipeline()
+    send_in_turn([original("C")])
+    expect forwarded() == [original("A"), original("B"), original("C")]
+  })
+}
+
+test "a folder that can't be written is refused, and loses nothing" {
+  with_state(["--backlog", "2"], () => {
+    kept = keep_four()
+    since = checkpoint()
+    scenarios.set_disk_fault(each(:full, :error))
+    _ = restart(["--capacity", "1"])
+    wait(3s)
+    expect since.log_lines().any(line => line.starts_with("error: the state folder can't be"))
+    expect since.exit_codes() == [1] and not since.was_logged("restored")
+
+    scenarios.set_disk_fault(:ok)
+    expect restart(["--backlog", "2"]) == ["info: restored ring=3 backlog=4"]
+    start_pipeline()
+    expect forwarded() == kept
+  })
+}
+
+test "a failed socket keeps the backlog too, and the exit code is 1" {
+  with_state(() => {
+    since = checkpoint()
+    send_and_break_socket(original("A"))
+    wait(5s)
+    expect since.was_logged("kept for the next start count=1") and since.exit_codes() == [1]
+    expect restart() == ["info: restored ring=1 backlog=1"]
+  })
+}

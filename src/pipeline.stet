@@ -29,8 +29,8 @@ pub fn forward(line: Str, kind: Kind) -> Bool {
 pub fn close_backlog() { Backlog.close() }
 
 // Sends the backlog's lines until it's closed and empty and the pipeline has hung up, or the task
-// is canceled. Returns how many lines weren't sent, or are still in transit. `first` is a line
-// that an earlier run was sending, which goes ahead of the backlog and takes no room in it.
+// is canceled, or saving fails. Returns how many lines weren't sent, or are still in transit.
+// `first` is a line that an earlier run was sending, which goes ahead and takes no room.
 pub fn deliver(peer: settings.Peer, take first: Frozen<Text>? = none) -> Int {
   var connection: Link? = none, unsent = 0
   while (first.take() else next_line(edit connection)) is some(line) {
@@ -62,13 +62,16 @@ fn next_line(edit connection: Link?) -> Frozen<Text>? {
   }
 }
 
-// Returns false if it was canceled first.
+// Once saving has failed, no more lines will be cleared, so there's nothing to wait for.
+fn must_give_up() -> Bool { tasks.is_canceled() or Journal.has_failed() }
+
+// Returns false if it had to give up first.
 fn send_with_retries(edit connection: Link?, peer: settings.Peer, line: Str) -> Bool {
   var retries = backoff.Backoff.new(max_attempts: Int.max_value(), max_delay: max_retry_delay)
   var has_failed = false
   loop {
     send(edit connection, peer, line) catch e {
-      if tasks.is_canceled() { return false }
+      if must_give_up() { return false }
       drop(edit connection)
       if not has_failed {
         logging.warn("the pipeline is unreachable", [("error", "{e}")])
@@ -91,8 +94,8 @@ fn send(edit connection: Link?, peer: settings.Peer, line: Str) {
     drop_if_ended(edit connection)
     if connection is none { connection = Link.open(peer) }
     if Journal.ask_to_send() { break }
-    _ = journal.settled.wait_until(discard_interval, () => Journal.ask_to_send())
-    if tasks.is_canceled() { fail error.other("the line wasn't cleared") }
+    _ = journal.confirmed.wait_until(discard_interval, () => Journal.ask_to_send())
+    if must_give_up() { fail error.other("the line wasn't cleared") }
   }
 
   edit open = connection else panic("it has just connected")
