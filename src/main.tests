@@ -672,3 +672,17 @@ test "a failed socket keeps the backlog too, and the exit code is 1" {
     expect restart() == ["info: restored ring=1 backlog=1"]
   })
 }
+
+test "a folder whose log has been emptied or removed isn't taken for a new one" {
+  with_state(["--backlog", "2"], () => {
+    _ = keep_four()
+    is_removed = each(false, true)
+    for path in ["state/state.0", "state/state.1"] {
+      if is_removed { scenarios.remove_file(path) } else { scenarios.write_file(path, "") }
+    }
+
+    since = checkpoint()
+    expect restart() is [line] and line.starts_with("error: the state folder is damaged")
+    expect since.exit_codes() == [1]
+  })
+}

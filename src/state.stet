@@ -2,6 +2,7 @@
 // checkpoint takes their place from time to time.
 import bytes
 import error
+import io
 import logging
 import tasks
 import server/wal
@@ -18,6 +19,11 @@ pub type Folder { log: wal.Writer, image: Image, start: Batch }
 
 // Changes nothing that's saved. If it returns none, it has logged why.
 pub fn open(path: Path, capacity: Capacity) -> Folder? {
+  if has_lost_its_log(path) {
+    logging.error(describe(:damaged), [("folder", "{path}"), ("error", "its log is gone")])
+    return none
+  }
+
   var image = Image.new(capacity)
   log = wal.open(path, "state", record => {
     bytes.try_decode<Batch>(record) is some(batch) and image.apply(batch)
@@ -30,6 +36,18 @@ pub fn open(path: Path, capacity: Capacity) -> Folder? {
   start = image.start_batch(capacity)
   Folder { log, image, start }
 }
+
+// `wal.open` would begin a new log, though state.end shows that there has been one. It's left to
+// report a folder that can't be read.
+fn has_lost_its_log(path: Path) -> Bool {
+  (io.exists("{path}/state.end")
+      and is_missing_or_empty("{path}/state.0")
+      and is_missing_or_empty("{path}/state.1")) catch _ {
+    false
+  }
+}
+
+fn is_missing_or_empty(file: Path) -> Bool { io.stat(file)?.size is none | some(0) }
 
 table describe(cause: error.Cause) -> LogLine {
   :damaged => "the state folder is damaged"
