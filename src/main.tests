@@ -1,5 +1,6 @@
 // These tests run the real main on a simulated network and clock. Its date is 2027-03-01, just
 // after 09:00 UTC.
+import test_peers
 import server/scenarios { checkpoint, listen_at, send_sigterm, udp_connect_to, wait, write_bytes }
 
 with scenarios
@@ -466,9 +467,14 @@ fn with_state(options: [Str] = [], scene: fn()) {
 }
 
 // Starts the collector again, and returns what it logged at first.
-fn restart(options: [Text] = []) -> List<Text> {
+fn restart(options: [Text] = [], folder: Str = "state") -> List<Text> {
   usual: List<Text> = [
-    "--listen", "127.0.0.1:8090", "--forward", "127.0.0.1:9000", "--state", "state",
+    "--listen",
+    "127.0.0.1:8090",
+    "--forward",
+    "127.0.0.1:9000",
+    "--state",
+    folder,
   ]
   since = checkpoint()
   scenarios.start(if options.is_empty() { [] } else { usual + options })
@@ -684,5 +690,161 @@ test "a folder whose log has been emptied or removed isn't taken for a new one" 
     since = checkpoint()
     expect restart() is [line] and line.starts_with("error: the state folder is damaged")
     expect since.exit_codes() == [1]
+  })
+}
+
+type Site = Int where 0 <= it <= 3
+type Happening = report(is_correction: Bool, site: Site, minute: Bool) | stop_and_start
+type Story = List<Happening> where it.size <= 12
+
+// Plays the story with the pipeline down, in a new folder. Returns what the log said of its
+// datagrams, and what the pipeline then got.
+fn play(
+  story: Story,
+  folder: Str,
+  limit: SmallBacklog,
+  has_restarts: Bool,
+) -> (List<Text>, List<Text>) {
+  _ = restart(["--backlog", "{limit}", "--capacity", "3"], folder)
+  since = checkpoint()
+  for happening in story {
+    match happening {
+      :report(is_correction, site, is_later) => {
+        kind = if is_correction { "COR" } else { "OBS" }
+        send("a", "{kind} S{site} 2027-01-06T07:5{if is_later { 1 } else { 0 }}:00Z temp=75")
+      }
+      :stop_and_start => if has_restarts { _ = restart() }
+    }
+  }
+
+  send("a", original("last"))  // The pipeline gets at least one line, so there's a connection.
+  start_pipeline()
+  received = forwarded()
+  scenarios.close("pipeline")
+  verdicts = since.log_lines().filter(line => line.contains("report="))
+  (
+    verdicts.map(line => "{line.cut_text(" from=").0}: {line.cut_text("report=").1 else ""}"),
+    received,
+  )
+}
+
+test "stopping and starting changes nothing that's decided or sent" (
+  story: Story,
+  limit: SmallBacklog,
+) {
+  with_state(() => {
+    expect play(story, "one", limit, has_restarts: true)
+      == play(story, "other", limit, has_restarts: false)
+  })
+}
+
+shared port Received = Lines { add, all }
+
+type Lines { lines: List<Text> = [] }
+
+fn Lines.add(edit self, take line: Text) { @lines.push(line) }
+fn Lines.all(self) -> List<Text> { copy @lines }
+
+// A pipeline that outlasts the collector's restarts.
+fn steady_pipeline() {
+  {
+    listener = net.listen("127.0.0.1", 9000)
+    while listener.next_client() is :ok(connection) {
+      var input = List<u8>()
+      while Net.read(connection, edit input, 65_536) is :ok(_) {
+        while test_peers.read_line(edit input) is some(line) { Received.add(line.utf8_lossy()) }
+      }
+    }
+  } catch _ {
+    panic("the pipeline couldn't listen")
+  }
+}
+
+// Whether or not the collector is running.
+fn broadcast(datagrams: [Text]) {
+  :ok(radio) = Udp.connect("127.0.0.1", 8090) else return
+  for datagram in datagrams { _ = Udp.write(radio, datagram) }
+  wait(1s)
+}
+
+test "whatever fails, the pipeline gets nothing twice, and no original after its correction"
+    with Received = Lines {} {
+  settings: List<Str> = [
+    "--listen", "127.0.0.1:8090", "--forward", "127.0.0.1:9000", "--state", "state",
+  ]
+  scenarios.run(main, settings: settings, beside: steady_pipeline, () => {
+    lines = [original("A"), correction("A"), correction("B"), original("B"), original("C")]
+
+    // A silent pipeline can't be told from a slow one, which gets as long as it needs.
+    simulate(except: [:silence], () => {
+      broadcast(lines[..3])
+      scenarios.start([])
+      broadcast(lines)
+    })
+
+    // What the last run built on has to be on the disk too.
+    _ = restart()
+    broadcast(lines + [original("D")])
+    wait(3s)
+    scenarios.power_loss()
+    _ = restart()
+    broadcast(lines + [original("D")])
+    wait(3s)
+
+    received = Received.all()
+    expect received.all(line => received.count(other => other == line) == 1)
+    for station in ["A", "B"] {
+      if received.find(correction(station)) is some(at) {
+        expect not received[at..].has(original(station))
+      }
+    }
+
+    expect received.last() == original("D")
+  })
+}
+
+test "whatever fails while the pipeline is down, even during a start, no saved report is lost" {
+  with_state(() => {
+    (saved, later) = ([original("A"), correction("A")], [correction("B"), original("C")])
+    broadcast(saved)
+    simulate(() => {
+      scenarios.kill()
+      scenarios.start([])
+      broadcast(later)
+      scenarios.start([])
+    })
+
+    // The later ones were either kept or forgotten altogether. A lost datagram changes their order.
+    _ = restart()
+    broadcast(later)
+    start_pipeline()
+    received = forwarded()
+    expect received[..2] == saved and received[2..].sorted() == later
+  })
+}
+
+test "a crash loses at most 100 waiting reports to a stalled pipeline, and none once it has gone" {
+  with_state(() => {
+    lines = List.filled_by(300, i => original("S{i}").pad_end(4000, 'x'))
+    start_pipeline()
+    send("a", original("first"))
+    expect forwarded() == [original("first")]
+    for some_lines in lines.chunks(10) { broadcast(some_lines) }
+
+    has_gone = each(false, true)
+    if has_gone {
+      scenarios.close("pipeline")
+      wait(1s)
+    }
+
+    crash()
+    if not has_gone { scenarios.close("pipeline") }
+    _ = restart()
+    start_pipeline()
+    received = forwarded()
+    expect received == lines.last_items(received.size)
+
+    // The simulated connection holds 64 KB, which is 16 whole lines in transit.
+    expect 0 <= lines.size - 16 - received.size <= if has_gone { 0 } else { 100 }
   })
 }
