@@ -848,3 +848,21 @@ test "a crash loses at most 100 waiting reports to a stalled pipeline, and none 
     expect 0 <= lines.size - 16 - received.size <= if has_gone { 0 } else { 100 }
   })
 }
+
+test "whatever fails during a checkpoint, no saved report is lost or forgotten" {
+  set_time_limit(120s)
+  with_state(() => {
+    // A checkpoint is due at 4 MiB, which the last 30 of these pass.
+    lines = List.filled_by(1030, i => original("S{i}").pad_end(4096, 'x'))
+    for some_lines in lines[..1000].chunks(100) { broadcast(some_lines) }
+    expect scenarios.read_file_bytes("state/state.1") is some(spare) and spare.size < 4096
+    simulate(only: [:crash, :power_loss, :error], () => broadcast(lines[1000..]))
+
+    _ = restart()
+    broadcast(lines[1000..])
+    scenarios.power_loss()
+    expect restart().last() == "info: restored ring=1030 backlog=1030"
+    start_pipeline()
+    expect forwarded() == lines
+  })
+}
