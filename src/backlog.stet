@@ -29,13 +29,24 @@ pub fn Queue.new(limit: Limit) -> Queue {
   Queue { limit }
 }
 
+spec fn fits(reports: [Waiting], limit: Limit) -> Bool {
+  reports.size <= 2 * limit and reports.count(each => each.kind == :original) <= limit
+}
+
 // The least limit under which all of these may wait.
 pub fn smallest_limit(waiting: Deque<Waiting>) -> Int {
+  claim every limit: Limit { (result <= limit) == fits(waiting.into_list(), limit) }
+
   max(waiting.size.ceil_div(2), waiting.count(each => each.kind == :original))
 }
 
 // Takes over an earlier run's reports. Returns none if the limit is too small for them.
 pub fn Queue.restore(limit: Limit, take waiting: Deque<Waiting>) -> Queue? {
+  claim match result {
+    some(queue) => queue.limit == limit and queue.reports() == (old waiting).into_list()
+    none => not fits((old waiting).into_list(), limit)
+  }
+
   if limit < smallest_limit(waiting) { return none }
   Queue { limit, waiting }
 }

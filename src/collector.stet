@@ -84,6 +84,12 @@ pub fn Collector.receive(edit self, datagram: [u8], sender: Str, now: Moment) {
 
   claim pipeline.forward returned true or identical(@ring, old @ring)
 
+  // What's saved is what the ring remembers.
+  claim (Journal.note_entry called) == (pipeline.forward returned true)
+  claim before Journal.note_entry(noted) {
+    last report.parse returned parsed and noted == (old self).entry_for(parsed)
+  }
+
   // Under another key, no copy would match its entry.
   claim identical(@key, old @key)
 

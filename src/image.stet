@@ -43,6 +43,13 @@ pub fn Image.start_batch(self, capacity: Capacity) -> Batch {
 
 // Returns false if no run could have saved this batch next. The image is then of no use.
 pub fn Image.apply(edit self, batch: Batch) -> Bool {
+  // Lines only leave from the front: those that were sent, and at a start those that may have been.
+  spec gone = if batch.start is none { batch.sent } else { (old @cleared) }
+  claim if result and (old @cleared <= old @lines.size) {
+    @lines.into_list() == ((old @lines).into_list() + batch.queued)[gone..]
+      and @cleared == batch.cleared
+  }
+
   if batch.start is some(start) {
     @key = start.key
     @ring.resize(start.capacity)
@@ -58,7 +65,13 @@ pub fn Image.apply(edit self, batch: Batch) -> Bool {
     @ring.remember(entry)
   }
 
-  for line in batch.queued { @lines.push_back(line) }
+  spec earlier = @lines.into_list()
+  for i, line in batch.queued {
+    invariant @lines.into_list() == earlier + batch.queued[..i]
+
+    @lines.push_back(line)
+  }
+
   @drop_cleared(batch.sent)
   @cleared = batch.cleared
   @is_running = not batch.has_stopped
@@ -66,8 +79,15 @@ pub fn Image.apply(edit self, batch: Batch) -> Bool {
 }
 
 fn Image.drop_cleared(edit self, count: Size) {
+  claim @lines.into_list() == (old @lines).into_list()[min(count, old @lines.size)..]
+  claim @cleared == old @cleared - count and @is_running == old @is_running
+
   @cleared = Size.of(@cleared - count) else panic("only cleared lines are dropped")
-  for _ in 0..count { @lines.pop_front() }
+  for dropped in 0..count {
+    invariant @lines.into_list() == (old @lines).into_list()[min(dropped, old @lines.size)..]
+
+    @lines.pop_front()
+  }
 }
 
 // Passes on the batches of a checkpoint, which make a new image equal to this one.

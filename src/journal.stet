@@ -57,6 +57,16 @@ pub type Ledger {
   delivery: Delivery = :unconnected,
   was_failure: Bool = false,
 }
+  // A line that may be sent is on the disk, and a crash loses no more than 100.
+  claim @cleared <= @promised <= min(@saved, 100)
+
+  // Only word from the disk lets more lines be sent.
+  claim every method except [confirm] { @cleared <= old @cleared }
+  claim every method except [take_batch] { @promised <= old @promised }
+  claim every method { @is_on == old @is_on }
+
+  // No line goes uncounted.
+  claim every method except [note_line, note_sent] { @unsent() == (old self).unsent() }
 
 // Without --state, nothing is noted and no line has to wait.
 pub fn Ledger.off() -> Ledger { Ledger { is_on: false } }
@@ -75,6 +85,8 @@ pub fn Ledger.note_line(edit self, line: Waiting) {
 
 // Returns whether the next line may be written now. If not, ask again once a batch is confirmed.
 pub fn Ledger.ask_to_send(edit self) -> Bool {
+  claim result == (not @is_on or @cleared > 0)
+
   if not @is_on or @cleared > 0 { return true }
   @delivery = :asking
   changed.wake_all()
@@ -83,6 +95,12 @@ pub fn Ledger.ask_to_send(edit self) -> Bool {
 
 // The next line has been written in full.
 pub fn Ledger.note_sent(edit self) {
+  claim if @is_on {
+    @cleared == old @cleared - 1 and @promised == old @promised - 1
+  }
+
+  claim if @is_on { @next.sent == old @next.sent + 1 }
+
   if not @is_on { return }
   @cleared = Size.of(@cleared - 1) else panic("only a cleared line is sent")
   @promised -= 1
@@ -116,6 +134,11 @@ pub fn Ledger.is_urgent(self) -> Bool {
 // A line is only cleared after the batch that queued it. If the disk refuses a batch but keeps it
 // anyway, its new reports are then still sent by the next run.
 pub fn Ledger.take_batch(edit self) -> Batch {
+  claim result.cleared == @promised and result.sent == old @next.sent
+  claim result.remembered == old @next.remembered and result.queued == old @next.queued
+  claim @next == Batch {}
+  claim if old @delivery is :unconnected { result.cleared == 0 }
+
   @promised = match @delivery {
     :unconnected => 0
     :asking => min(@saved, max_cleared)
@@ -123,15 +146,19 @@ pub fn Ledger.take_batch(edit self) -> Batch {
   }
 
   @cleared = min(@cleared, @promised)
-  @saving = @next.queued.size
+  @saving = add_counts(@saving, @next.queued.size)
   Batch { ..replace(edit @next, Batch {}), cleared: @promised }
 }
 
 // The batch that was taken last is on the disk.
 pub fn Ledger.confirm(edit self) {
-  @saved += replace(edit @saving, 0)
+  @saved = add_counts(@saved, replace(edit @saving, 0))
   @cleared = @promised
   confirmed.wake_all()
+}
+
+fn add_counts(a: Size, b: Size) -> Size {
+  Size.of(a + b) else panic("fewer than 2^56 lines fit in memory")
 }
 
 pub fn Ledger.note_failure(edit self) {

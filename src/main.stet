@@ -28,6 +28,10 @@ claim never uses Backlog except [pipeline.forward, pipeline.close_backlog, pipel
 claim never uses Backlog.offer except [pipeline.forward]
 claim never uses link.Link.write_line except [pipeline.deliver]
 
+// Only the disk's word lets a line be sent.
+claim never uses link.Link.write_line except [pipeline.send]
+claim never uses Journal.confirm except [state.Folder.save_during]
+
 // Nothing is sent to a station.
 claim never uses Udp.reply
 claim never uses Udp.send

@@ -18,6 +18,8 @@ pub shared port Backlog = backlog.Queue { offer, take_first, size, close, is_clo
 pub fn forward(line: Str, kind: Kind) -> Bool {
   claim before Backlog.offer(text, as_kind) { text.value == line + "\n" and as_kind == kind }
   claim Backlog.offer.calls.size == 1 and result == (Backlog.offer returned true)
+  claim Journal.note_line.calls.size == if result { 1 } else { 0 }
+  claim before Journal.note_line(noted) { noted.line.value == line + "\n" and noted.kind == kind }
 
   text = Frozen.of("{line}\n")
   if not Backlog.offer(text, kind) { return false }
@@ -89,6 +91,10 @@ fn send_with_retries(edit connection: Link?, peer: settings.Peer, line: Str) -> 
 
 // If this fails, the line's ending wasn't sent, so sending the line again doesn't repeat it.
 fn send(edit connection: Link?, peer: settings.Peer, line: Str) {
+  claim before Link.write_line(_, _) { last Journal.ask_to_send returned true }
+  claim Link.write_line.calls.size <= 1
+  claim (Journal.note_sent called) == (Link.write_line returned _)
+
   loop {
     // A write to a connection that the pipeline has closed would succeed, and the line be lost.
     drop_if_ended(edit connection)

@@ -73,6 +73,9 @@ pub fn Ring.each_entry<E>(self, visit: fn(Entry) fails E) {
 
 // Evicts in the usual order until it fits.
 pub fn Ring.resize(edit self, capacity: Capacity) {
+  claim @capacity == capacity and @held.size == min(old @held.size, capacity)
+  claim @held.entries() == (old @held).entries()[old @held.size - @held.size..]
+
   while @held.size > capacity { _ = @held.pop_first() }
   @capacity = capacity
 }

@@ -121,6 +121,8 @@ fn serve_and_close<R>(serve: fn() -> R) -> R {
 }
 
 fn save_changes() {
+  claim before Journal.confirm() { last save returned _ }
+
   loop {
     _ = journal.changed.wait_until(forever, () => Journal.has_changes())
     _ = journal.changed.wait_until(save_delay, () => Journal.is_urgent())
@@ -137,6 +139,10 @@ fn save_changes() {
 }
 
 fn save(take batch: Batch) {
+  claim if succeeds {
+    last wal.write returned number and last wal.wait_synced(number) returned true
+  }
+
   number = wal.write(bytes.encode(batch)) catch reason { fail reason.error() }
   Mirror.follow(batch)
   if not wal.wait_synced(number) { fail error.other("the disk didn't confirm a write") }
