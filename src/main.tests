@@ -866,3 +866,25 @@ test "whatever fails during a checkpoint, no saved report is lost or forgotten" 
     expect forwarded() == lines
   })
 }
+
+test "at a stop with a stalled pipeline, each report is either in transit or kept" {
+  with_state(() => {
+    lines = List.filled_by(200, i => original("S{i}").pad_end(4000, 'x'))
+    start_pipeline()
+    send("a", original("first"))
+    expect forwarded() == [original("first")]
+    for some_lines in lines.chunks(10) { broadcast(some_lines) }
+
+    // Of the 16 whole lines in transit, the pipeline's machine has acknowledged 8. Part of the 17th
+    // has been written too.
+    since = checkpoint()
+    send_sigterm()
+    expect since.was_logged("left unsent count=8") and since.exit_codes() == [1]
+    expect since.was_logged("kept for the next start count=184")
+
+    scenarios.close("pipeline")
+    expect restart() == ["info: restored ring=201 backlog=184"]
+    start_pipeline()
+    expect forwarded() == lines[16..]
+  })
+}
