@@ -35,7 +35,7 @@ Rules 2 and 4 give way only when the backlog has no room for the report, as belo
 - At shutdown, the log's reader gets 5 seconds to catch up, so that the log can end with the totals. If it doesn't, or has gone, the totals and the number left unsent are printed on standard output. A stuck reader delays the exit by about 10 seconds, and doesn't change its code.
 
 ## Other rules, with `--state`
-- A missing folder is created. One that has none of the collector's files starts a new collector, with a new random key, and other files in it are ignored. Only the collector's user can read what's saved.
+- A missing folder is created. One that has none of the collector's files starts a new collector, with a new random key, and other files in it are ignored. One whose log has been removed or emptied since a stop is damaged. Only the collector's user can read what's saved.
 - Before it handles a datagram, the collector logs `restored ring=R backlog=B`. Restored reports go to the pipeline ahead of new ones. The first is the one being sent, and the rest count toward both of the backlog's limits. The totals start at 0, and don't count them.
 - A saved ring that exceeds `--capacity` is evicted in the usual order until it fits, and a later start doesn't bring those entries back. Waiting reports stay.
 - If the saved reports after the first are more than twice `--backlog`, or more than `--backlog` of them are originals, the collector names the smallest `--backlog` that fits, and exits with 2.
@@ -43,4 +43,5 @@ Rules 2 and 4 give way only when the backlog has no room for the report, as belo
 - At shutdown, each report that hasn't been written to the pipeline in full is kept, and their number is logged, or printed with the totals if the log is stuck. They don't make the exit code 1. Lines in transit still count as unsent, and aren't sent again.
 - After a crash that came while it was receiving datagrams, the next start warns that the last run didn't stop cleanly. It also warns after one during the 4 seconds of a shutdown, but not after a failed socket.
 - A report is only written to the pipeline once it's on the disk, so a slow disk holds reports up in the backlog.
+- If the folder's log can't be rewritten while the collector runs, that's logged and tried again later. It isn't a failure to save, since the old log still has everything.
 - If saving fails, or the disk takes over 30 seconds, the collector logs "the state could not be saved", stops receiving, gives its totals and exits with 1. That counts as a crash, so no report is called kept, and only lines in transit are called unsent. The pipeline still gets up to 4 seconds to read what was already cleared for it.

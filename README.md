@@ -26,6 +26,17 @@ The log goes to standard error, and ends with the totals. If its reader is stuck
 
 Log to a pipe or a file. A terminal that has stopped holds up the collector, and datagrams can then be lost at the socket, uncounted. A flood can lose them there too, wherever the log goes.
 
+## Carrying on after a restart
+With `--state FOLDER`, the collector keeps its ring, its secret key and its backlog there, in files that only its user can read. Without it, nothing is saved. Reports that are still waiting at shutdown are kept, and the next start sends them first. The ring then takes twice the memory, and the backlog little more.
+
+Each line waits for the disk before it goes to the pipeline, up to 100 at a time. So 5,000 reports a second need a disk that syncs within about 15 ms. A start reads the whole folder before it listens, which takes 0.1 s for the default ring, and up to 6 s after a crash with the default backlog full of the largest reports.
+
+**What a crash can lose.** After a kill, a power cut or a failure to save, the next start warns that the last run didn't stop cleanly. The pipeline gets nothing again that's in the ring, but these may be missing:
+- The reports taken in the last second that the pipeline never got, or for longer if the disk had stalled or failed. They're forgotten altogether, so their next copies are forwarded.
+- The lines in transit, and at most 100 that were next for an open connection. They stay in the ring, so their copies are absorbed. No other waiting report is lost.
+
+**The folder's size.** The state takes at most S = 100 × `--capacity` + 4,110 × (2 × `--backlog` + 1) bytes. The folder has a log of changes, which is rewritten once it has grown by 4 MiB, or has doubled if that's more. So the folder stays under 4 × S + 10 MB, plus twice what arrives during one rewrite, which takes some 7 s for each GB. With the defaults that's 3.4 GB at worst. With short reports and the pipeline up, it's about 11 MB. If you lower an option, the bound falls at the next rewrite. Leave that much room, since a start after a crash may have to rewrite the log.
+
 ## Reports
 Each datagram is one line of UTF-8, of at most 4,096 bytes, including an optional LF or CR LF. It has no other control characters, line separators or marks that change the text's direction. It has four fields, with one space between them:
 
@@ -43,7 +54,7 @@ Stations get no replies and aren't authenticated. The secret key stops a forger 
 ## What's proved
 Of a datagram's bytes (src/protocol.stet has the definition, and takes RFC 3339's from Stet's library):
 - A datagram is accepted exactly when it's a report as described above. Its kind, station, time and content are then the ones that it spells. No datagram makes the parser panic.
-- A fingerprint is the SipHash of the time, the station and the content. Two reports give it the same input exactly when those three are the same. The key is 16 random bytes, and no datagram changes it.
+- A fingerprint is the SipHash of the time, the station and the content. Two reports give it the same input exactly when those three are the same. A new key is 16 random bytes, and no datagram changes it.
 
 For every datagram, and every state of the ring:
 - A report is offered to the pipeline's backlog exactly when the ring holds neither that report nor, if it's an original, a correction for its station and time. It's offered once, as the station wrote it, as a single line, and as a correction exactly when it's marked as one.
@@ -58,24 +69,34 @@ For every state of the backlog (src/backlog.stet):
 - Originals alone never get a correction refused. That takes at least as many waiting corrections as the limit.
 - Reports leave it one at a time, in the order in which they were taken. Offering one never removes or moves another.
 
+With `--state`:
+- A report's line and its entry are noted for saving exactly when the backlog takes it.
+- A line is only written to the pipeline while the journal (src/journal.stet) counts one as cleared, and each that's written uses one up. At most 100 are cleared at a time. That count only rises once the write-ahead log has confirmed a sync, and is 0 in any batch that's made after the journal was told that the connection had ended.
+- When saved batches are applied, lines keep their order, and only leave from the front: those that were sent, and at a start those that were cleared.
+- Saved reports are refused exactly when they exceed one of the backlog's limits, and the limit that's worked out for them is the smallest that fits. Otherwise the backlog takes them all, in order.
+- A ring that's made smaller keeps just its latest entries, as many as fit.
+
 Of two datagrams in a row (src/harms.stet):
 - If the backlog takes a report, a copy that comes next isn't forwarded. If it takes a correction, nor is an original for that station and time.
 - In a new collector, a report about one station and time doesn't get the next absorbed if that's about another, even with the same fingerprint.
 
-The compiler also checks that only the code that applies those rules and the code that delivers the backlog can reach it, that only the former can add to it, and that nothing calls `Udp.reply` or `Udp.send`.
+The compiler also checks that only the code that applies those rules and the code that delivers the backlog can reach it, that only the former can add to it, that no other code writes lines to the pipeline or confirms a batch, and that nothing calls `Udp.reply` or `Udp.send`.
 
 If a read of the UDP socket reports that it has failed, an error is passed to the log, and main is told that the stop wasn't clean. The exit code that follows is only tested.
 
 ### Where the proofs stop
 - "That report" means one with the same kind, station, time and fingerprint. Two different reports for one station and time have a 1 in 2^64 chance of the same fingerprint, if SipHash is as good as it's thought to be.
 - Those about reports begin when the collector is handed a datagram and the time, and end when a line leaves the backlog or is handed to the log. That the pipeline then gets it, once and in order, is only tested.
+- Those about `--state` are each of one part. That the parts add up to NOTES.md's rules 9 and 10, and to what a crash can lose, is only tested. It also takes a disk that keeps what it has synced.
 
 ## What's only tested
 - That main hands over each datagram, including those still in the socket at SIGTERM, and uses its options, such as `--backlog` for the backlog's limit.
 - Which reason is given for a malformed datagram, and what the log says. The collector's decisions, totals and log lines are compared with a plain model. That has no key, so those lines show neither the key nor a fingerprint.
 - Delivery from the backlog: to a pipeline that's down, is behind a proxy that hangs up, stalls, closes, resets or waits for its replies to be read, and at shutdown.
 - That lines lost to a reset, a close with lines unread or a shutdown are counted or warned of. The count at shutdown is also checked on real sockets.
-- The exit codes, what follows a failure of the UDP socket, and that a restart forgets the ring.
+- The exit codes, what follows a failure of the UDP socket, and that a restart without `--state` forgets the ring.
+- With `--state`: that stops change nothing that's decided or sent, and that simulated kills, power cuts and disk faults repeat no line and lose no saved report, even during a start or a rewrite of the log. So are the refusals, the warning, and the count of kept reports.
+- The built program with `--state`, killed or stopped amid 20,000 reports, and its folder's size and permissions. That it keeps up with 5,000 reports a second was measured by hand.
 - The built program on real sockets, with 120,000 reports sent three times each, and the largest datagrams.
 - The built program with the default backlog filled to both of its limits.
 - The built program with a log whose reader resumes late, stays stuck or hangs up: it goes on forwarding, exits, and gives exact totals.
