@@ -71,7 +71,7 @@ For every state of the backlog (src/backlog.stet):
 
 With `--state`:
 - A report's line and its entry are noted for saving exactly when the backlog takes it.
-- A line is only written to the pipeline while the journal (src/journal.stet) counts one as cleared, and each that's written uses one up. At most 100 are cleared at a time. That count only rises once the write-ahead log has confirmed a sync, and is 0 in any batch that's made after the journal was told that the connection had ended.
+- A line is only written to the pipeline while the journal (src/journal.stet) counts one as cleared, and each that's written uses one up. At most 100 are cleared at a time. That count only rises once the write-ahead log has confirmed a sync, and a batch clears none if it's made just after the journal is told that the connection has ended.
 - When saved batches are applied, lines keep their order, and only leave from the front: those that were sent, and at a start those that were cleared.
 - Saved reports are refused exactly when they exceed one of the backlog's limits, and the limit that's worked out for them is the smallest that fits. Otherwise the backlog takes them all, in order.
 - A ring that's made smaller keeps just its latest entries, as many as fit.

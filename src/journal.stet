@@ -111,6 +111,8 @@ pub fn Ledger.note_sent(edit self) {
 
 // The connection has ended, so the lines that were cleared for it have to survive a crash again.
 pub fn Ledger.take_back(edit self) {
+  claim @delivery is :unconnected
+
   @delivery = :unconnected
   changed.wake_all()
 }

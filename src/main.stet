@@ -30,7 +30,7 @@ claim never uses link.Link.write_line except [pipeline.deliver]
 
 // Only the disk's word lets a line be sent.
 claim never uses link.Link.write_line except [pipeline.send]
-claim never uses Journal.confirm except [state.Folder.save_during]
+claim never uses Journal.confirm except [state.save_changes]
 
 // Nothing is sent to a station.
 claim never uses Udp.reply
