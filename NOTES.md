@@ -1,16 +1,21 @@
 # Notes
 
+## Open question
+Should `--max-age` turn away old corrections too? Its ticket speaks of stale observations, and has no case of an old correction. SPEC.md and rule 2 say that a correction is always forwarded, and the pipeline may have an original that has left the ring. So only originals are turned away. The price is that a resent correction that has left the ring is forwarded again, however old it is.
+
 ## Rules that must always hold
 1. A report identical to one still in the ring is never forwarded twice.
 2. A correction is always forwarded, and replaces the original in the ring. The exception is a copy of the correction in the ring, which is absorbed.
 3. An original never undoes a correction that's still in the ring. It's absorbed, even if no copy of it was ever forwarded.
-4. Any other report is forwarded. None is taken for a copy of another station's or another time's.
+4. Any other report is forwarded, unless it's stale. None is taken for a copy of another station's or another time's.
 5. The ring never holds more entries than its capacity, and eviction always removes the entry with the oldest observation time.
 6. A malformed datagram is counted and logged, and never forwarded.
 7. Originals alone can never fill the backlog so far that a correction is dropped.
 8. No more than twice `--backlog` reports ever wait, and those that are taken reach the pipeline in the order in which they arrived.
 9. With `--state`, no stop or crash makes the pipeline get a report again while it's in the ring, or get an original after a correction of it that's still in the ring.
 10. With `--state`, after a stop by SIGTERM or SIGINT, a collector with the same options judges each datagram as if it had never stopped, and sends each kept report once, in order.
+11. A report that's turned away as stale is counted and logged, never reaches the pipeline, and leaves the ring as it was.
+12. A report whose time is within `--max-age` is judged just as it is without the option.
 
 Rules 2 and 4 give way only when the backlog has no room for the report, as below. Rule 8's reports can be lost to a broken connection, as below, or to a crash, as README.md says.
 
@@ -22,7 +27,10 @@ Rules 2 and 4 give way only when the backlog has no room for the report, as belo
 - Of different corrections for one station and time, the last to arrive stands. So a late copy of an earlier one is forwarded again, since it can't be told from a station that corrects back.
 - A correction for a station and time that the ring doesn't hold is forwarded and held.
 - A full ring evicts before it adds, so even a report that's older than all the others is held until the next eviction. Among equally old entries, the station whose name sorts first, byte by byte, goes first. Among one station's different originals for that time, any one may go.
-- After an eviction, a copy is forwarded again. So it is after a restart without `--state`, which saves nothing.
+- After an eviction, a copy is forwarded again, unless it's stale. So it is after a restart without `--state`, which saves nothing.
+- An original is stale if its time is more than `--max-age` hours before the collector's clock when its datagram is handled. Exactly that many isn't stale. A correction never is, and without the option nothing is.
+- What's malformed, a duplicate or superseded is counted as that, however old it is. Each copy that's turned away counts as stale and not as dropped, even if the backlog is full.
+- Age is judged only on arrival. Nothing leaves the ring or the backlog for growing old.
 - The backlog takes an original only while fewer than `--backlog` reports are waiting. It takes a correction while fewer than twice that are, whether or not the ring holds its station and time. Reports of both kinds count toward both limits, but the one that's being sent doesn't.
 - A correction that's taken keeps its place in the order of arrival, and nothing that's waiting is removed for it.
 - A report of either kind that finds no room is counted as dropped and logged. It leaves the ring as it was, so a later copy gets another chance.
@@ -37,6 +45,7 @@ Rules 2 and 4 give way only when the backlog has no room for the report, as belo
 ## Other rules, with `--state`
 - A missing folder is created. One that has none of the collector's files starts a new collector, with a new random key, and other files in it are ignored. One whose log has been removed or emptied since a stop is damaged. Only the collector's user can read what's saved.
 - Before it handles a datagram, the collector logs `restored ring=R backlog=B`. Restored reports go to the pipeline ahead of new ones. The first is the one being sent, and the rest count toward both of the backlog's limits. The totals start at 0, and don't count them.
+- `--max-age` isn't saved, and doesn't apply to the entries and reports that a start restores.
 - A saved ring that exceeds `--capacity` is evicted in the usual order until it fits, and a later start doesn't bring those entries back. Waiting reports stay.
 - If the saved reports after the first are more than twice `--backlog`, or more than `--backlog` of them are originals, the collector names the smallest `--backlog` that fits, and exits with 2.
 - If the folder is damaged, can't be read or written, or is in use, the collector says which and exits with 1. A start that's refused, or that can't listen, loses nothing that was saved.
