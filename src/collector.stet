@@ -19,10 +19,11 @@ pub data Totals {
   superseded: Int = 0,
   malformed: Int = 0,
   dropped: Int = 0,  // found no room in the backlog
+  stale: Int = 0,
 }
 
 spec fn Totals.datagrams(self) -> Int {
-  @forwarded + @duplicates + @superseded + @malformed + @dropped
+  @forwarded + @duplicates + @superseded + @malformed + @dropped + @stale
 }
 
 spec fn one_if(is_so: Bool) -> Int {
@@ -176,5 +177,6 @@ pub fn Totals.by_name(self) -> List<(LogLine, Int)> {
     ("superseded", @superseded),
     ("malformed", @malformed),
     ("dropped", @dropped),
+    ("stale", @stale),
   ]
 }

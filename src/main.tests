@@ -155,11 +155,12 @@ fn send_in_turn(datagrams: [Text]) {
   }
 }
 
-// Stops the collector, and returns its log's last line.
-fn last_words() -> Text {
+// Stops the collector, and returns the totals that its log ends with.
+fn final_totals() -> Text {
   since = checkpoint()
   send_sigterm()
-  since.log_lines().last() else panic("the collector logged nothing")
+  last_line = since.log_lines().last() else panic("the collector logged nothing")
+  last_line.strip_prefix("info: totals ") else panic("the log didn't end with the totals")
 }
 
 fn overfill_and_correct() {
@@ -172,8 +173,8 @@ test "a correction gets past a backlog that's full of originals" {
     overfill_and_correct()
     start_pipeline()
     expect forwarded() == [original("A"), original("B"), original("C"), correction("A")]
-    expect last_words()
-      == "info: totals forwarded=4 corrections=1 duplicates=2 superseded=0 malformed=0 dropped=1"
+    expect final_totals()
+      == "forwarded=4 corrections=1 duplicates=2 superseded=0 malformed=0 dropped=1 stale=0"
   })
 }
 
@@ -193,8 +194,8 @@ test "a correction that finds twice the backlog waiting is dropped, and leaves t
     expect since.was_logged("absorbed a duplicate")
     send_in_turn([correction("C")])
     expect forwarded() == [correction("C")]
-    expect last_words()
-      == "info: totals forwarded=6 corrections=3 duplicates=1 superseded=0 malformed=0 dropped=1"
+    expect final_totals()
+      == "forwarded=6 corrections=3 duplicates=1 superseded=0 malformed=0 dropped=1 stale=0"
   })
 }
 
@@ -205,8 +206,8 @@ test "a correction gets past a full backlog even if the ring doesn't hold its or
     send_in_turn([original("D"), original("E")])
     start_pipeline()
     expect forwarded() == taken
-    expect last_words()
-      == "info: totals forwarded=4 corrections=1 duplicates=0 superseded=1 malformed=0 dropped=1"
+    expect final_totals()
+      == "forwarded=4 corrections=1 duplicates=0 superseded=1 malformed=0 dropped=1 stale=0"
   })
 }
 
@@ -215,8 +216,8 @@ test "waiting corrections count toward the limit for originals" {
     send_in_turn([original("A"), correction("A"), correction("B"), original("C")])
     start_pipeline()
     expect forwarded() == [original("A"), correction("A"), correction("B")]
-    expect last_words()
-      == "info: totals forwarded=3 corrections=2 duplicates=0 superseded=0 malformed=0 dropped=1"
+    expect final_totals()
+      == "forwarded=3 corrections=2 duplicates=0 superseded=0 malformed=0 dropped=1 stale=0"
   })
 }
 
@@ -224,8 +225,8 @@ test "a correction that got past a full backlog counts as unsent at shutdown" {
   with_collector(["--backlog", "2"], () => {
     overfill_and_correct()
     since = checkpoint()
-    expect last_words()
-      == "info: totals forwarded=4 corrections=1 duplicates=2 superseded=0 malformed=0 dropped=1"
+    expect final_totals()
+      == "forwarded=4 corrections=1 duplicates=2 superseded=0 malformed=0 dropped=1 stale=0"
     expect since.log_lines().has("error: reports were left unsent count=4")
     expect since.exit_codes() == [1]
   })
@@ -280,9 +281,9 @@ test "in any outage, originals have the backlog's room and corrections twice tha
         >= min(outage.count(arrival => arrival is not :new_original), limit)
     }
 
-    totals = last_words()
-    expect totals.starts_with("info: totals forwarded={taken_count} ")
-    expect totals.ends_with(" dropped={sent_count - taken_count}")
+    totals = final_totals()
+    expect totals.starts_with("forwarded={taken_count} ")
+    expect totals.ends_with(" dropped={sent_count - taken_count} stale=0")
   })
 }
 
@@ -410,7 +411,7 @@ test "every datagram that arrives before SIGTERM is counted, and forwarded if it
     (_, lines) = tasks.all(() => send_and_stop(datagrams), forwarded)
     expect lines == reports
     expect since.was_logged("totals forwarded={reports.size} ")
-    expect since.was_logged(" malformed={datagrams.size - reports.size} dropped=0")
+    expect since.was_logged(" malformed={datagrams.size - reports.size} dropped=0 stale=0")
   })
 }
 
@@ -430,7 +431,7 @@ test "a failed socket is logged, the totals are given, and the exit code is 1" {
     wait(1s)
     expect since.log_lines() == [
       "error: the socket failed",
-      "info: totals forwarded=1 corrections=0 duplicates=0 superseded=0 malformed=0 dropped=0",
+      "info: totals forwarded=1 corrections=0 duplicates=0 superseded=0 malformed=0 dropped=0 stale=0",
     ]
     expect since.exit_codes() == [1]
   })
@@ -498,8 +499,8 @@ test "after a restart with --state, copies are still absorbed" {
     send_in_turn(lines)
     send_in_turn([correction("B")])
     expect forwarded() == [correction("B")]
-    expect last_words()
-      == "info: totals forwarded=1 corrections=1 duplicates=2 superseded=1 malformed=0 dropped=0"
+    expect final_totals()
+      == "forwarded=1 corrections=1 duplicates=2 superseded=1 malformed=0 dropped=0 stale=0"
   })
 }
 
@@ -521,8 +522,8 @@ test "kept reports go ahead of new ones, and all but the first count toward the 
     send_in_turn([original("D"), correction("B"), correction("C")])
     start_pipeline()
     expect forwarded() == kept + [correction("B")]
-    expect last_words()
-      == "info: totals forwarded=1 corrections=1 duplicates=0 superseded=0 malformed=0 dropped=2"
+    expect final_totals()
+      == "forwarded=1 corrections=1 duplicates=0 superseded=0 malformed=0 dropped=2 stale=0"
     expect restart() == ["info: restored ring=3 backlog=0"]
   })
 }
@@ -539,8 +540,8 @@ test "a backlog that's too small is refused, and a ring that's too small is evic
     start_pipeline()
     expect forwarded() == kept
     send_in_turn([original("C")])
-    expect last_words()
-      == "info: totals forwarded=0 corrections=0 duplicates=1 superseded=0 malformed=0 dropped=0"
+    expect final_totals()
+      == "forwarded=0 corrections=0 duplicates=1 superseded=0 malformed=0 dropped=0 stale=0"
   })
 }
 
@@ -558,8 +559,8 @@ test "a smaller ring keeps the latest observations" {
     start_pipeline()
     send_in_turn([a, c, b])
     expect forwarded() == [b]
-    expect last_words()
-      == "info: totals forwarded=1 corrections=0 duplicates=2 superseded=0 malformed=0 dropped=0"
+    expect final_totals()
+      == "forwarded=1 corrections=0 duplicates=2 superseded=0 malformed=0 dropped=0 stale=0"
   })
 }
 
@@ -580,8 +581,8 @@ test "a crash keeps the reports that have waited for a second" {
     expect forwarded() == lines
     send_in_turn(lines)
     expect forwarded() == []
-    expect last_words()
-      == "info: totals forwarded=0 corrections=0 duplicates=2 superseded=1 malformed=0 dropped=0"
+    expect final_totals()
+      == "forwarded=0 corrections=0 duplicates=2 superseded=1 malformed=0 dropped=0 stale=0"
     expect restart() == ["info: restored ring=2 backlog=0"]
   })
 }
@@ -622,7 +623,7 @@ test "a failure to save stops the collector, and counts as a crash" {
     wait(1s)
     expect since.was_logged("error: the state could not be saved")
     expect since.log_lines().last()
-      == "info: totals forwarded=2 corrections=0 duplicates=0 superseded=0 malformed=0 dropped=0"
+      == "info: totals forwarded=2 corrections=0 duplicates=0 superseded=0 malformed=0 dropped=0 stale=0"
     expect since.exit_codes() == [1] and not since.was_logged("kept")
 
     scenarios.set_disk_fault(:ok)

@@ -9,8 +9,8 @@ import system
 const limit = 100_000
 const reports_per_round = 50
 
-const totals =
-  "totals forwarded=200001 corrections=100000 duplicates=0 superseded=0 malformed=4002 dropped=99"
+const totals = "totals forwarded=200001 corrections=100000 duplicates=0 superseded=0 "
+  + "malformed=4002 dropped=99 stale=0"
 
 fn send(radio: net.Socket, datagram: Str) {
   if Udp.write(radio, datagram) is not :sent { panic("a datagram wasn't sent") }

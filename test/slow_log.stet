@@ -12,7 +12,7 @@ const rounds = 400
 const noise_per_round = 50
 
 const totals =
-  "totals forwarded=400 corrections=0 duplicates=0 superseded=0 malformed=20000 dropped=0"
+  "totals forwarded=400 corrections=0 duplicates=0 superseded=0 malformed=20000 dropped=0 stale=0"
 
 type Reader = resumes | stays_stuck | hangs_up
 
