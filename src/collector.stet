@@ -12,6 +12,9 @@ import ./ring { Capacity, Entry, Ring }
 // This much of a malformed datagram is logged.
 const excerpt_size = 80
 
+// In hours, up to a year.
+pub type MaxAge = Int where 1 <= it <= 8760
+
 pub data Totals {
   forwarded: Int = 0,    // put in the pipeline's backlog
   corrections: Int = 0,  // how many of those were corrections
@@ -30,22 +33,30 @@ spec fn one_if(is_so: Bool) -> Int {
   if is_so { 1 } else { 0 }
 }
 
-pub type Collector { key: SecretKey, ring: Ring, pub readonly totals: Totals }
+pub type Collector { key: SecretKey, ring: Ring, max_age: MaxAge?, pub readonly totals: Totals }
 
-pub fn Collector.new(key: SecretKey, capacity: Capacity) -> Collector {
-  claim result.ring.capacity == capacity and result.totals == Totals {}
+pub fn Collector.new(key: SecretKey, capacity: Capacity, max_age: MaxAge? = none) -> Collector {
+  claim result.ring.capacity == capacity
+    and result.max_age == max_age
+    and result.totals == Totals {}
   claim every entry: Entry { not result.ring.holds(entry) }
 
-  Collector { key, ring: Ring.new(capacity), totals: Totals {} }
+  Collector { key, ring: Ring.new(capacity), max_age, totals: Totals {} }
 }
 
 // Carries on with an earlier run's key and ring.
-pub fn Collector.restore(key: SecretKey, take ring: Ring) -> Collector {
-  Collector { key, ring, totals: Totals {} }
+pub fn Collector.restore(key: SecretKey, take ring: Ring, max_age: MaxAge? = none) -> Collector {
+  Collector { key, ring, max_age, totals: Totals {} }
 }
 
 spec fn is_wanted(ring: Ring, entry: Entry) -> Bool {
   not ring.holds(entry) and (entry.is_correction or not ring.holds_correction_of(entry.observation))
+}
+
+spec fn is_older_than(datagram: [u8], max_age: MaxAge?, now: Moment) -> Bool {
+  max_age is some(hours)
+    and protocol.micros_of(protocol.fields_of(datagram).time) is some(micros)
+    and now.micros() - micros > hours * 60 * 60 * 1_000_000
 }
 
 pub fn Collector.receive(edit self, datagram: [u8], sender: Str, now: Moment) {
@@ -65,10 +76,21 @@ pub fn Collector.receive(edit self, datagram: [u8], sender: Str, now: Moment) {
     (kind is :correction) == (protocol.fields_of(datagram).kind == "COR")
   }
 
-  // A report is forwarded exactly when the ring holds neither it nor its correction.
+  // A report is forwarded exactly when the ring holds neither it nor its correction, and it isn't
+  // stale. It's turned away exactly when its age is all that stands in its way.
+  spec is_stale =
+    protocol.fields_of(datagram).kind == "OBS" and is_older_than(datagram, old @max_age, now)
   claim every report.parse(_, _) returned parsed {
-    (pipeline.forward called) == is_wanted(old @ring, (old self).entry_for(parsed))
+    (pipeline.forward called)
+      == (is_wanted(old @ring, (old self).entry_for(parsed)) and not is_stale)
   }
+
+  claim @max_age == old @max_age
+  claim @totals.stale
+    == old @totals.stale + one_if(
+      is_stale
+        and any report.parse(_, _) returned parsed { is_wanted(old @ring, @entry_for(parsed)) }
+    )
 
   claim pipeline.forward.calls.size <= 1
   claim before pipeline.forward(line, _) {
@@ -127,6 +149,11 @@ pub fn Collector.receive(edit self, datagram: [u8], sender: Str, now: Moment) {
     :fresh => {}
   }
 
+  if @is_stale(received, now) {
+    @totals.stale += 1
+    return log_report(:warn, "turned away a stale observation", received, sender)
+  }
+
   // A dropped report isn't remembered, so its next copy gets another chance.
   if not pipeline.forward(received.line, received.kind) {
     @totals.dropped += 1
@@ -141,6 +168,12 @@ pub fn Collector.receive(edit self, datagram: [u8], sender: Str, now: Moment) {
     @totals.corrections += 1
     log_report(:info, "forwarding a correction", received, sender)
   }
+}
+
+// A correction is never stale, since the pipeline may have an original that the ring has forgotten.
+fn Collector.is_stale(self, received: report.Report, now: Moment) -> Bool {
+  hours = @max_age else return false
+  received.kind is :original and now - received.observation.time > 1h * hours
 }
 
 fn Collector.entry_for(self, received: report.Report) -> Entry {
