@@ -45,7 +45,7 @@ pub fn Collector.new(key: SecretKey, capacity: Capacity, max_age: MaxAge? = none
 }
 
 // Carries on with an earlier run's key and ring.
-pub fn Collector.restore(key: SecretKey, take ring: Ring, max_age: MaxAge? = none) -> Collector {
+pub fn Collector.restore(key: SecretKey, take ring: Ring, max_age: MaxAge?) -> Collector {
   Collector { key, ring, max_age, totals: Totals {} }
 }
 

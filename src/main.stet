@@ -1,5 +1,5 @@
 // collector --listen HOST:PORT --forward HOST:PORT [--capacity REPORTS] [--backlog REPORTS]
-//           [--state FOLDER]
+//           [--max-age HOURS] [--state FOLDER]
 //
 // Receives weather reports over UDP, and forwards each one once over TCP. It never replies to a
 // station, since a sender's address can be forged.
@@ -13,7 +13,7 @@ import serving
 import settings
 import tasks
 import ./backlog { Limit, Queue }
-import ./collector { Collector }
+import ./collector { Collector, MaxAge }
 import ./fingerprint { SecretKey }
 import ./journal { Journal, Ledger }
 import ./link
@@ -52,10 +52,11 @@ data Options {
   forward: settings.Peer,  // where the ingest pipeline listens
   capacity: Capacity = 100_000,  // how many reports the ring remembers
   backlog: Limit = 100_000,  // how many reports may wait, or twice that for a correction
+  max_age: MaxAge?,  // how many hours old an original may be when it arrives
   state: cli.File?,  // the folder that keeps the ring, the key and the backlog across restarts
 }
 
-Options is cli.Cli { state as "--state FOLDER" }
+Options is cli.Cli { max_age as "--max-age HOURS", state as "--state FOLDER" }
 
 fn hand_over(datagram: [u8], sender: net.Peer, edit collector: Collector) {
   collector.receive(datagram, sender.endpoint()?.text() else "unknown", Clock.now())
@@ -134,7 +135,7 @@ fn serve(
 
 fn run_in_memory(options: Options) -> u8 {
   socket = net.listen_udp(options.listen.host, options.listen.port)
-  var collector = Collector.new(SecretKey.random(), options.capacity)
+  var collector = Collector.new(SecretKey.random(), options.capacity, options.max_age)
   with Backlog = Queue.new(options.backlog) {
     (has_stopped_cleanly, unsent) = serve(socket, options, edit collector)
     summary.publish(collector.totals, unsent)
@@ -158,7 +159,8 @@ fn run_with_state(options: Options, path: Path) -> u8 {
   }
 
   socket = net.listen_udp(options.listen.host, options.listen.port)
-  var collector = Collector.restore(SecretKey.from_saved(image.key), take image.ring)
+  var collector =
+    Collector.restore(SecretKey.from_saved(image.key), take image.ring, options.max_age)
   with Backlog = take queue, Journal = Ledger.new(backlog_size) {
     (has_stopped_cleanly, undelivered) = folder.save_during(() => {
       logging.log(:info, "restored", numbers: [("ring", ring_size), ("backlog", backlog_size)])
