@@ -46,6 +46,8 @@ pub fn Collector.new(key: SecretKey, capacity: Capacity, max_age: MaxAge? = none
 
 // Carries on with an earlier run's key and ring.
 pub fn Collector.restore(key: SecretKey, take ring: Ring, max_age: MaxAge?) -> Collector {
+  claim result.max_age == max_age
+
   Collector { key, ring, max_age, totals: Totals {} }
 }
 
@@ -91,6 +93,13 @@ pub fn Collector.receive(edit self, datagram: [u8], sender: Str, now: Moment) {
       is_stale
         and any report.parse(_, _) returned parsed { is_wanted(old @ring, @entry_for(parsed)) }
     )
+
+  // What's turned away is logged as a warning, and goes no further.
+  claim if @totals.stale != old @totals.stale {
+    logging.log(level: :warn) called
+      and pipeline.forward never called
+      and identical(@ring, old @ring)
+  }
 
   claim pipeline.forward.calls.size <= 1
   claim before pipeline.forward(line, _) {
