@@ -176,3 +176,24 @@ test "the year 0 is stale, but not in a correction, and a time that's ahead of t
   expect take_backlog() == ["{lines[1]}\n", "{lines[2]}\n"]
   expect collector.totals == Totals { forwarded: 2, corrections: 1, stale: 1 }
 }
+
+type HoursOld = Int where 0 <= it <= 1
+data Hourly { is_correction: Bool, station: Station, hours_old: HoursOld }
+type Arrivals = List<Hourly> where it.size <= 30
+
+// This is README.md's advice on choosing the limit. Each station observes once an hour.
+test "a ring that's larger than what's within the limit repeats no original" (hours: [Arrivals; 3])
+    with pipeline.Backlog = backlog.Queue.new(100), Log = FakeLog.new() {
+  var collector = Collector.new(SecretKey.random(), Station.all.size + 1, max_age: 1)
+  for hour, arrivals in hours {
+    start = Moment.epoch() + 1h * hour
+    for sent in arrivals {
+      kind = if sent.is_correction { "COR" } else { "OBS" }
+      observed_at = time.format(start - 1h * sent.hours_old)
+      collector.receive("{kind} {sent.station.name} {observed_at} t", "station", start + 30m)
+    }
+  }
+
+  originals = take_backlog().filter(line => line.starts_with("OBS"))
+  expect Set.of(originals).size == originals.size
+}
