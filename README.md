@@ -26,6 +26,15 @@ The log goes to standard error, and ends with the totals. If its reader is stuck
 
 Log to a pipe or a file. A terminal that has stopped holds up the collector, and datagrams can then be lost at the socket, uncounted. A flood can lose them there too, wherever the log goes.
 
+## Turning away stale observations
+A station that regains its link may resend observations that have long left the ring. With `--max-age HOURS`, a whole number from 1 to 8,760, an `OBS` is stale if its time is more than that many hours before the collector's clock. It isn't forwarded or remembered. Each copy is logged as a warning, `turned away a stale observation`, and counted under `stale` in the totals, unless the ring absorbs it as a duplicate or as superseded. Without the option nothing is stale, and `--state` doesn't save it.
+
+A `COR` is never stale, since the pipeline may have the value that it corrects. So an old correction that has left the ring is forwarded again if it's resent.
+
+**Choosing it.** The ring has to reach back at least as far as the limit, or a report can be too old for the ring and still not stale, and its copies get through. So keep HOURS × the distinct reports in an hour, from all stations at their busiest, below `--capacity`. If a station's clock is ahead, add those hours for its reports, up to 24.
+
+For example, 300 stations that report every 10 minutes make 1,800 reports an hour. The default ring then reaches back 55 hours, and `--max-age 48` leaves some room. For 72 hours, `--capacity` has to be over 129,600. Lean toward a larger ring rather than a lower limit, since even the first copy of a stale observation is turned away.
+
 ## Carrying on after a restart
 With `--state FOLDER`, the collector keeps its ring, its secret key and its backlog there, in files that only its user can read. Without it, nothing is saved. Reports that are still waiting at shutdown are kept, and the next start sends them first. The ring then takes twice the memory, and the backlog little more.
 
@@ -57,12 +66,13 @@ Of a datagram's bytes (src/protocol.stet has the definition, and takes RFC 3339'
 - A fingerprint is the SipHash of the time, the station and the content. Two reports give it the same input exactly when those three are the same. A new key is 16 random bytes, and no datagram changes it.
 
 For every datagram, and every state of the ring:
-- A report is offered to the pipeline's backlog exactly when the ring holds neither that report nor, if it's an original, a correction for its station and time. It's offered once, as the station wrote it, as a single line, and as a correction exactly when it's marked as one.
+- A report is offered to the pipeline's backlog exactly when the ring holds neither that report nor, if it's an original, a correction for its station and time, and it isn't stale. It's offered once, as the station wrote it, as a single line, and as a correction exactly when it's marked as one.
 - If the backlog takes it, the ring then holds it. Otherwise the ring is unchanged.
+- A report is turned away as stale exactly when it's an original that's more than the collector's limit old, and the ring holds neither it nor its correction. It's then passed to the log as a warning, isn't offered to the backlog, and leaves the ring as it was.
 - A correction replaces all that the ring held for its station and time.
 - The ring never exceeds its capacity. Apart from that replacement, an entry leaves only when the ring is full, no entry has an older observation time, and none that's as old has a station whose name sorts earlier.
 - A malformed datagram is never forwarded.
-- Each datagram is counted once, as forwarded, duplicate, superseded, malformed or dropped, and the count of forwarded corrections is exact. Something is passed to the log for each, unless it's an original that's forwarded.
+- Each datagram is counted once, as forwarded, duplicate, superseded, malformed, dropped or stale, and the count of forwarded corrections is exact. Something is passed to the log for each, unless it's an original that's forwarded.
 
 For every state of the backlog (src/backlog.stet):
 - It takes an original exactly when fewer reports than its limit are waiting, and a correction exactly when fewer than twice that are. No more than twice its limit ever wait.
@@ -75,6 +85,10 @@ With `--state`:
 - When saved batches are applied, lines keep their order, and only leave from the front: those that were sent, and at a start those that were cleared.
 - Saved reports are refused exactly when they exceed one of the backlog's limits, and the limit that's worked out for them is the smallest that fits. Otherwise the backlog takes them all, in order.
 - A ring that's made smaller keeps just its latest entries, as many as fit.
+
+Whatever the limit on age (src/harms.stet):
+- A correction of any age is offered to the backlog, unless it's counted as a duplicate.
+- No report from the last hour, or from ahead of the clock, is turned away as stale.
 
 Of two datagrams in a row (src/harms.stet):
 - If the backlog takes a report, a copy that comes next isn't forwarded. If it takes a correction, nor is an original for that station and time.
@@ -90,7 +104,8 @@ If a read of the UDP socket reports that it has failed, an error is passed to th
 - Those about `--state` are each of one part. That the parts add up to NOTES.md's rules 9 and 10, and to what a crash can lose, is only tested. It also takes a disk that keeps what it has synced.
 
 ## What's only tested
-- That main hands over each datagram, including those still in the socket at SIGTERM, and uses its options, such as `--backlog` for the backlog's limit.
+- That main hands over each datagram, including those still in the socket at SIGTERM, and uses its options, such as `--backlog` for the backlog's limit and `--max-age` for the limit on age.
+- That no original is forwarded twice if `--max-age` is chosen as above. The built program is run that way with three days of 300 stations, one of which resends them.
 - Which reason is given for a malformed datagram, and what the log says. The collector's decisions, totals and log lines are compared with a plain model. That has no key, so those lines show neither the key nor a fingerprint.
 - Delivery from the backlog: to a pipeline that's down, is behind a proxy that hangs up, stalls, closes, resets or waits for its replies to be read, and at shutdown.
 - That lines lost to a reset, a close with lines unread or a shutdown are counted or warned of. The count at shutdown is also checked on real sockets.
