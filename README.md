@@ -66,42 +66,44 @@ Of a datagram's bytes (src/protocol.stet has the definition, and takes RFC 3339'
 - A fingerprint is the SipHash of the time, the station and the content. Two reports give it the same input exactly when those three are the same. A new key is 16 random bytes, and no datagram changes it.
 
 For every datagram, and every state of the ring:
-- A report is offered to the pipeline's backlog exactly when the ring holds neither that report nor, if it's an original, a correction for its station and time, and it isn't stale. It's offered once, as the station wrote it, as a single line, and as a correction exactly when it's marked as one.
+- A report is offered to the pipeline's backlog, except in just three cases: the ring holds that report, it's an original whose correction the ring holds, or it's stale.
+- It's offered once, as the station wrote it, as a single line, and as a correction exactly when it's marked as one.
 - If the backlog takes it, the ring then holds it. Otherwise the ring is unchanged.
-- A report is turned away as stale exactly when it's an original that's more than the collector's limit old, and the ring holds neither it nor its correction. It's then passed to the log as a warning, isn't offered to the backlog, and leaves the ring as it was.
-- A correction replaces all that the ring held for its station and time.
-- The ring never exceeds its capacity. Apart from that replacement, an entry leaves only when the ring is full, no entry has an older observation time, and none that's as old has a station whose name sorts earlier.
+- A report is turned away as stale exactly when it's an original that's older than the limit on age, and the ring holds neither it nor its correction. It's then passed to the log as a warning, isn't offered to the backlog, and leaves the ring as it was.
+- A correction that the backlog takes replaces all that the ring held for its station and time.
+- The ring never exceeds its capacity. Apart from that replacement, an entry leaves only when the ring is full, and only if it has the oldest observation time. Among equally old entries, the station whose name sorts first goes first.
 - A malformed datagram is never forwarded.
-- Each datagram is counted once, as forwarded, duplicate, superseded, malformed, dropped or stale, and the count of forwarded corrections is exact. Something is passed to the log for each, unless it's an original that's forwarded.
+- Each datagram is counted once, as forwarded, duplicate, superseded, malformed, dropped or stale, and the count of forwarded corrections is exact. Here, forwarded means that the backlog took it. Each datagram but a forwarded original has a line passed to the log.
 
 For every state of the backlog (src/backlog.stet):
 - It takes an original exactly when fewer reports than its limit are waiting, and a correction exactly when fewer than twice that are. No more than twice its limit ever wait.
-- Originals alone never get a correction refused. That takes at least as many waiting corrections as the limit.
+- Originals alone never crowd out a correction. One is only refused when at least as many corrections as the limit are waiting.
 - Reports leave it one at a time, in the order in which they were taken. Offering one never removes or moves another.
 
-With `--state`:
-- A report's line and its entry are noted for saving exactly when the backlog takes it.
-- A line is only written to the pipeline while the journal (src/journal.stet) counts one as cleared, and each that's written uses one up. At most 100 are cleared at a time. That count only rises once the write-ahead log has confirmed a sync, and a batch clears none if it's made just after the journal is told that the connection has ended.
-- When saved batches are applied, lines keep their order, and only leave from the front: those that were sent, and at a start those that were cleared.
-- Saved reports are refused exactly when they exceed one of the backlog's limits, and the limit that's worked out for them is the smallest that fits. Otherwise the backlog takes them all, in order.
+With `--state`, a line is *cleared* for sending once the disk has a note that a restart mustn't send it (src/journal.stet):
+- A report is queued for saving, both for the ring and for the backlog, exactly when the backlog takes it.
+- Only cleared lines are written to the pipeline, and at most 100 are cleared at a time. No more are cleared until the disk has confirmed a save. A save that directly follows the end of a connection clears none.
+- When the saved changes are read back, waiting lines keep their order. The only ones left out are at the front: those that were sent, and those that were still cleared when a run ended.
+- The backlog takes back all the saved reports that it's given, in order, unless they exceed one of its two limits. The `--backlog` that's then worked out for them is the smallest that fits.
 - A ring that's made smaller keeps just its latest entries, as many as fit.
 
 Whatever the limit on age (src/harms.stet):
 - A correction of any age is offered to the backlog, unless it's counted as a duplicate.
-- No report from the last hour, or from ahead of the clock, is turned away as stale.
+- No report from the last hour by the collector's clock, or from ahead of it, is turned away as stale.
 
 Of two datagrams in a row (src/harms.stet):
 - If the backlog takes a report, a copy that comes next isn't forwarded. If it takes a correction, nor is an original for that station and time.
-- In a new collector, a report about one station and time doesn't get the next absorbed if that's about another, even with the same fingerprint.
+- A new collector's second report is never absorbed if its station or time differs from the first's, even if their fingerprints are the same.
 
-The compiler also checks that only the code that applies those rules and the code that delivers the backlog can reach it, that only the former can add to it, that no other code writes lines to the pipeline or confirms a batch, and that nothing calls `Udp.reply` or `Udp.send`.
+The compiler also checks that a new report can only enter the backlog through those rules, that only the backlog's delivery writes lines to the pipeline, and that nothing is sent to a station.
 
-If a read of the UDP socket reports that it has failed, an error is passed to the log, and main is told that the stop wasn't clean. The exit code that follows is only tested.
+If a read of the UDP socket reports that it has failed, an error is passed to the log, and the stop doesn't count as clean. The exit code that follows is only tested.
 
 ### Where the proofs stop
 - "That report" means one with the same kind, station, time and fingerprint. Two different reports for one station and time have a 1 in 2^64 chance of the same fingerprint, if SipHash is as good as it's thought to be.
-- Those about reports begin when the collector is handed a datagram and the time, and end when a line leaves the backlog or is handed to the log. That the pipeline then gets it, once and in order, is only tested.
-- Those about `--state` are each of one part. That the parts add up to NOTES.md's rules 9 and 10, and to what a crash can lose, is only tested. It also takes a disk that keeps what it has synced.
+- Those about reports begin when the collector is handed a datagram and the time, and end when a line leaves the backlog or is handed to the log. That the pipeline then gets it, once and in order, is only tested. A line that's in transit when the connection breaks or the collector exits can be lost, even with `--state`, and its copies are still absorbed.
+- Those about `--state` each cover one step. That a restart brings back the same ring, key and backlog, repeats nothing that's in the ring, and loses no more than "What a crash can lose" says, is only tested. That the saved key is the random one was only checked by hand.
+- The disk has to keep what it has synced. After a crash, a saved log that has lost its end, as in an unfinished copy, can still open. Reports may then be lost or sent twice.
 
 ## What's only tested
 - That main hands over each datagram, including those still in the socket at SIGTERM, and uses its options, such as `--backlog` for the backlog's limit and `--max-age` for the limit on age.
