@@ -28,3 +28,43 @@ Worst first. Times are left out of the reports, and are the same for each statio
 5. **A correction can be dropped**, though SPEC.md says "always". With `--backlog 1` and the pipeline down, send `OBS A`, `COR B`, `COR C` and `COR A`. The last is dropped and counted, and the pipeline keeps A's original unless a later copy finds room.
 6. **Reports from ahead of the clock can crowd out the rest**, even with `--max-age`. With `--capacity 100`, after 100 reports from 22 hours ahead, two stations' alternating copies were all forwarded. Anyone who can reach the port can do that.
 7. **Datagrams can be lost at the socket, uncounted.** A flood of 300,000 in 2 seconds lost 2,206 there. A log on a terminal that had stopped lost all three copies of 51 reports in 5,000.
+
+## 2027-01-07, at 83cecfb
+**One bug found.** This review looked where the one above didn't.
+
+### Bug: with `--state`, a reconnection on a slow machine can panic, and a report is then sent twice
+**Input.** Run the collector with a new folder, and with its syncs and socket reads delayed. No call fails.
+
+```bash
+strace -f --seccomp-bpf -o /dev/null -e trace=fdatasync,recvfrom \
+  -e inject=fdatasync:delay_exit=700ms -e inject=recvfrom:delay_exit=25ms \
+  tmp/main --listen 127.0.0.1:9000 --forward 127.0.0.1:9001 --state FOLDER
+```
+
+Send 200 different short originals at once, and then about 10 more a second, at random intervals. On each connection, the pipeline writes `hello` and an LF, waits for data, reads for a random time of up to 0.2 seconds, and closes. Once the collector has exited, start it on that folder without the delays, and with a pipeline that only reads.
+
+**The right answer.** The collector reconnects and goes on, since NOTES.md says that a slow disk only holds reports up, and that whatever the pipeline sends is ignored. Even after a crash, the pipeline gets nothing again that's in the ring (SPEC.md, and rules 1 and 9).
+
+**What it did.** Just after writing the first line on a new connection, it stopped with `Panic at src/journal.stet:105 "only a cleared line is sent"`, exit code 101 and no totals. The next start sent that line again, though it was in the ring. In one run, the pipeline's last line before the panic and its first after were both station S9's.
+
+**How often.** 8 runs of 8 did both within 17 seconds, with 24 collectors running at once. With syncs of 750 or 800 ms, 3 of 16 did within 90 seconds. It depends on timing, so expect it to be rare in use. I didn't see it without the `hello`, nor in about 1,200 reconnections with only the disk held up.
+
+### What else was tried
+All of it was on the built program, with real sockets. No power was cut.
+- The collector's clock moved while it ran: 2 hours ahead, days back, and to 1970. Reports were judged by the moved clock, and retries and the shutdown weren't upset.
+- A pipeline that was down, stalled or idle for 18 minutes, which lost nothing. One that vanished silently, as below.
+- 24 SIGTERMs with a pipeline that read in fits. No line was repeated or garbled, and no more were lost than were logged as unsent.
+- A disk that filled up, by a limit on file size, and rewrites of the log that failed for lack of space or at the sync. After a restart and a resend, each report had arrived once.
+- Folders saved by the build from before `--max-age`, after a stop and a kill. A folder inside another, one copied while in use, odd paths, and other people's files with the log's names, which were left intact.
+- A ring of 2,000,000, signals during its restore, and a 40-second SIGSTOP. A correction of 100,000 originals, and a backlog of 80,000 that drained while 5,000 reports a second arrived.
+- IPv6, host names, few file descriptors, closed or full outputs, and reports that imitate the log's own lines.
+
+### More gaps for the owner to decide
+Worst first.
+
+1. **If the pipeline's machine vanishes silently, the reports of the next 15 minutes are lost**, even with `--state` and an empty backlog. README.md calls these lines in transit, but they include reports that arrive long after the pipeline has gone. I dropped its packets with a socket filter, and sent a report every 2 seconds, three times each. Later copies were all absorbed. Should the collector give up sooner on a connection that acknowledges nothing?
+   - The old connection never answered again. Nothing was logged for 938 seconds, and 469 reports were lost, which the error then counted. That was so even when the address took new connections throughout, as after a failover.
+   - The machine came back after 60 seconds, as from a reboot. 54 reports were lost, and 24 of those had arrived after it was back.
+2. **SIGHUP, or a Ctrl-C during the shutdown, ends the collector at once.** Without `--state`, the waiting reports are lost, with no totals and no count of them. With it, that counts as a crash. Closing the terminal sends SIGHUP, and so do many scripts that rotate logs. Neither README.md nor NOTES.md mentions it.
+3. **A folder that's restored with looser permissions keeps them.** I copied one so that its files had mode 644. The collector went on saving reports there, beside its key, with no warning, though NOTES.md says that only its user can read what's saved.
+4. **If standard output is closed or is a full device, a clean stop exits with 101.** The reports and the totals are right. That looks like the runtime's own rule, but a supervisor would take it for a crash.
