@@ -337,3 +337,41 @@ test "lines that were cleared for a connection that has ended meanwhile go to th
   expect received == three
   expect cleared[..2] == [0, 3]
 }
+
+// Plays a disk that's never idle, as when reports keep arriving.
+fn save_steadily(sync_time: Duration) {
+  loop {
+    _ = Journal.take_batch()
+    if tasks.sleep(sync_time) is not :woke { return }
+    Journal.confirm()
+  }
+}
+
+// Sends lines that are too long for a connection's buffers, so that each write has to wait. The
+// pipeline resets a connection after each of `lifetimes`, and reads the next after `read_delay`.
+fn check_slow_delivery(sync_time: Duration, lifetimes: [Duration], read_delay: Duration) {
+  listener = net.listen("127.0.0.1", 9000)
+  peer = settings.parse_peer("127.0.0.1:9000") else panic("that's an address")
+  lines = three.map(line => line.pad_end(70_000, 'x'))
+  for line in lines { expect forward(line, :original) }
+  close_backlog()
+
+  (unsent, received) = tasks.cancel_when(
+    () => tasks.all(
+      () => deliver(peer),
+      () => {
+        for lifetime in lifetimes { turn_away(listener, :reset, lifetime) }
+        _ = tasks.sleep(read_delay)
+        read_and_reply(listener, 0s)
+      },
+    ),
+    () => save_steadily(sync_time),
+  )
+  expect unsent == 0 and Journal.unsent() == 0
+  expect received == lines
+}
+
+test "a save that ends during a new connection's first write doesn't take that line back"
+    with Journal = journal.Ledger.new(0) {
+  check_slow_delivery(sync_time: 1s, lifetimes: [2100ms], read_delay: 2s)
+}
