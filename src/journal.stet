@@ -65,8 +65,15 @@ pub type Ledger {
   claim every method except [take_batch] { @promised <= old @promised }
   claim every method { @is_on == old @is_on }
 
+  // A write takes time. Whatever is saved meanwhile, its line stays cleared.
+  claim every method except [note_sent, take_back, close] {
+    if (old self).keeps_next_cleared() { @keeps_next_cleared() }
+  }
+
   // No line goes uncounted.
   claim every method except [note_line, note_sent] { @unsent() == (old self).unsent() }
+
+spec fn Ledger.keeps_next_cleared(self) -> Bool { @cleared > 0 and @delivery is not :unconnected }
 
 // Without --state, nothing is noted and no line has to wait.
 pub fn Ledger.off() -> Ledger { Ledger { is_on: false } }
@@ -86,6 +93,7 @@ pub fn Ledger.note_line(edit self, line: Waiting) {
 // Returns whether the next line may be written now. If not, ask again once a batch is confirmed.
 pub fn Ledger.ask_to_send(edit self) -> Bool {
   claim result == (not @is_on or @cleared > 0)
+  claim if result and @is_on { @keeps_next_cleared() }
 
   if not @is_on or @cleared > 0 { return true }
   @delivery = :asking

@@ -1,7 +1,7 @@
 import ./image { Image }
 
 type Count = Int where 1 <= it <= 150
-type Step = queue(Count) | send(Count) | disconnect | begin_save | end_save
+type Step = queue(Count) | send(Count) | begin_write | disconnect | begin_save | end_save
 
 // A ledger between a pipeline and a disk. Its lines are numbered from 0.
 type Rig {
@@ -10,6 +10,7 @@ type Rig {
   on_its_way: Batch? = none,
   queued: Int = 0,
   sent: Int = 0,
+  is_writing: Bool = false,  // The pipeline may have the next line already.
 }
 
 fn Rig.new() -> Rig {
@@ -25,11 +26,16 @@ fn Rig.run(edit self, step: Step) {
       @queued += 1
     }
     :send(count) => for _ in 0..min(count, @queued - @sent) {
-      if not @ledger.ask_to_send() { break }
+      @run(:begin_write)
+      if not replace(edit @is_writing, false) { break }
       @ledger.note_sent()
       @sent += 1
     }
-    :disconnect => @ledger.take_back()
+    :begin_write => if @sent < @queued and not @is_writing { @is_writing = @ledger.ask_to_send() }
+    :disconnect => {
+      @is_writing = false
+      @ledger.take_back()
+    }
     :begin_save => if @on_its_way is none and @ledger.has_changes() {
       @on_its_way = @ledger.take_batch()
     }
@@ -61,6 +67,7 @@ test "a crash at any step repeats no line, and loses at most the next 100" (step
       saved = rig.sent + rig.ledger.saved + if has_batch_arrived { rig.ledger.saving } else { 0 }
       first = saved - restored.size
       expect rig.sent <= first <= rig.sent + 100
+      expect not (rig.is_writing and restored.has(rig.sent))
       expect restored == List.filled_by(restored.size, i => first + i)
     }
   }

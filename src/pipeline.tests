@@ -375,3 +375,14 @@ test "a save that ends during a new connection's first write doesn't take that l
     with Journal = journal.Ledger.new(0) {
   check_slow_delivery(sync_time: 1s, lifetimes: [2100ms], read_delay: 2s)
 }
+
+type Tenths = Int where 1 <= it <= 30
+type Lifetimes = List<Tenths> where it.size <= 4
+
+test "however slow the disk and the writes, and whenever connections end, each line arrives once" (
+  sync_time: Tenths,
+  lifetimes: Lifetimes,
+  read_delay: Tenths,
+) with Journal = journal.Ledger.new(0) {
+  check_slow_delivery(100ms * sync_time, lifetimes.map(each => 100ms * each), 100ms * read_delay)
+}
