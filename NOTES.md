@@ -4,7 +4,7 @@
 Should `--max-age` turn away old corrections too? Its ticket speaks of stale observations, and has no case of an old correction. SPEC.md and rule 2 say that a correction is always forwarded, and the pipeline may have an original that has left the ring. So only originals are turned away. The price is that a resent correction that has left the ring is forwarded again, however old it is.
 
 ## Rules that must always hold
-1. A report identical to one still in the ring is never forwarded twice.
+1. A report identical to one still in the ring is never forwarded twice, however slow the disk or the network, and whatever the pipeline sends.
 2. A correction is always forwarded, and replaces the original in the ring. The exception is a copy of the correction in the ring, which is absorbed.
 3. An original never undoes a correction that's still in the ring. It's absorbed, even if no copy of it was ever forwarded.
 4. Any other report is forwarded, unless it's stale. None is taken for a copy of another station's or another time's.

@@ -83,6 +83,7 @@ For every state of the backlog (src/backlog.stet):
 With `--state`, a line is *cleared* for sending once the disk has a note that a restart mustn't send it (src/journal.stet):
 - A report is queued for saving, both for the ring and for the backlog, exactly when the backlog takes it.
 - Only cleared lines are written to the pipeline, and at most 100 are cleared at a time. No more are cleared until the disk has confirmed a save. A save that directly follows the end of a connection clears none.
+- Once the journal has let a line be written, no save takes that line back. Only the end of the write, of its connection or of the run does.
 - When the saved changes are read back, waiting lines keep their order. The only ones left out are at the front: those that were sent, and those that were still cleared when a run ended.
 - The backlog takes back all the saved reports that it's given, in order, unless they exceed one of its two limits. The `--backlog` that's then worked out for them is the smallest that fits.
 - A ring that's made smaller keeps just its latest entries, as many as fit.
@@ -117,3 +118,4 @@ If a read of the UDP socket reports that it has failed, an error is passed to th
 - The built program on real sockets, with 120,000 reports sent three times each, and the largest datagrams.
 - The built program with the default backlog filled to both of its limits.
 - The built program with a log whose reader resumes late, stays stuck or hangs up: it goes on forwarding, exits, and gives exact totals.
+- The built program with `--state` on a slow machine, whose pipeline keeps hanging up: it goes on, and repeats no line after a kill. That's slow/slow_machine.stet, which needs strace, and is run by hand as its first lines say.

@@ -43,8 +43,8 @@ default Journal = Ledger.off()
 
 type Delivery =
   | unconnected
-  | asking  // It has a connection, and a line to write.
-  | sending
+  | asking   // It has a connection, and a line to write.
+  | sending  // It has been told that it may write a line on that connection.
 
 // Its counts are of lines that haven't been sent, from the front of the backlog.
 pub type Ledger {
@@ -95,7 +95,12 @@ pub fn Ledger.ask_to_send(edit self) -> Bool {
   claim result == (not @is_on or @cleared > 0)
   claim if result and @is_on { @keeps_next_cleared() }
 
-  if not @is_on or @cleared > 0 { return true }
+  if not @is_on { return true }
+  if @cleared > 0 {
+    @delivery = :sending
+    return true
+  }
+
   @delivery = :asking
   changed.wake_all()
   false
@@ -114,7 +119,6 @@ pub fn Ledger.note_sent(edit self) {
   @promised -= 1
   @saved -= 1
   @next.sent += 1
-  @delivery = :sending
 }
 
 // The connection has ended, so the lines that were cleared for it have to survive a crash again.
