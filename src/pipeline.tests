@@ -5,7 +5,7 @@ import streams
 import system { FakeLog }
 import test_peers { PeerEvent, Server, Step, with_peers }
 
-with fake_net, Backlog = backlog.Queue.new(1000)
+with fake_net, Backlog = backlog.Queue.new(1000), Log = FakeLog.new()
 
 // Forwards a line each second. Returns the whole lines that the pipeline read, on all of its
 // connections. `react` is the pipeline's script, which is also told whether the event ended a line.
@@ -48,8 +48,7 @@ test "lines wait for a pipeline that's down" {
   expect lines_received(three, Server { port: 9000, opens_at_ms: 600_000 }, (_, _) => []) == three
 }
 
-test "no line is lost or repeated when the pipeline ends an idle connection"
-    with Log = FakeLog.new() {
+test "no line is lost or repeated when the pipeline ends an idle connection" {
   ending: test_peers.Action = each(:close, :reset)
   received = lines_received(three, Server { port: 9000 }, (_, ends_line) => {
     if ends_line { [Step { after_ms: 100, action: ending }] } else { [] }
@@ -163,7 +162,7 @@ test "a shutdown loses no line that the pipeline had time for, and none in silen
   count: LineCount,
   size: LineSize,
   work_ms: WorkMs,
-) with Log = FakeLog.new() {
+) {
   lines = List.filled_by(count, i => "{i}".pad_end(size, 'x'))
   (unsent, received) = shut_down_with(lines, listener => read_and_reply(listener, 1ms * work_ms))
   is_quiet = unsent == 0 and Log.lines.is_empty()
@@ -203,7 +202,7 @@ test "however the pipeline breaks off, no line is repeated, and none is lost in 
   size: LineSize,
   unread: LineCount,
   ending: Ending,
-) with Log = FakeLog.new() {
+) {
   lines = List.filled_by(count, i => "{i}".pad_end(size, 'x'))
   read_first = max(count - unread, 0)
   (unsent, received) =
@@ -268,7 +267,7 @@ test "no line is lost to connections that end within half a second, however they
 }
 
 test "while several tasks overfill the backlog, the lines that it takes arrive once, in order"
-    with Backlog = backlog.Queue.new(2), Log = FakeLog.new() {
+    with Backlog = backlog.Queue.new(2) {
   listener = net.listen("127.0.0.1", 9000)
   peer = settings.parse_peer("127.0.0.1:9000") else panic("that's an address")
   (_, unsent, received) = simulate(
@@ -385,4 +384,72 @@ test "however slow the disk and the writes, and whenever connections end, each l
   read_delay: Tenths,
 ) with Journal = journal.Ledger.new(0) {
   check_slow_delivery(100ms * sync_time, lifetimes.map(each => 100ms * each), 100ms * read_delay)
+}
+
+// Connects, and fills the 32 KB that the simulated pipeline's machine takes. From then on, it
+// acknowledges just as many bytes as the pipeline reads.
+fn accept_and_fill(listener: net.Conn) -> net.Conn {
+  expect forward("x".repeat(32_767), :original)
+  :ok(connection) = listener.next_client() else panic("the collector didn't connect")
+  _ = tasks.sleep(1s)
+  connection
+}
+
+fn silence_warnings() -> Int {
+  Log.lines.count(line => line == "warn: the pipeline isn't acknowledging reports")
+}
+
+type Few = Int where 1 <= it <= 6
+type Beat = offer | acknowledge(bytes: Few) | rest
+type Beats = List<(Beat, Few)> where it.size <= 12
+
+// No number of these is close to 2 seconds.
+const beat_time = 450ms
+
+// Plays each beat so many times, beside a model of the rule. Each line has 4 bytes.
+fn play_beats(listener: net.Conn, beats: Beats) {
+  connection = accept_and_fill(listener)
+  var offered = List<Text>(), input = List<u8>(), written = 0, quiet = 0s, warnings = 0
+  for beat in beats.flat_map(((beat, times)) => List.filled(times, beat)) {
+    match beat {
+      :offer => {
+        offered.push(offered.size.zero_pad(3))
+        expect forward(offered[offered.size - 1], :original)
+      }
+      :acknowledge(bytes) => if input.size < 4 * written {
+        expect Net.read(connection, edit input, min(bytes, 4 * written - input.size)) is :ok(_)
+        quiet = 0s
+      }
+      :rest => {}
+    }
+
+    if quiet < 2s { written = offered.size }
+    _ = tasks.sleep(beat_time)
+    if input.size < 4 * written {
+      if quiet < 2s <= quiet + beat_time { warnings += 1 }
+      quiet += beat_time
+    }
+
+    expect Net.write_counted.calls.size == 1 + written
+    expect silence_warnings() == warnings and Log.lines.size == warnings
+  }
+
+  close_backlog()
+  while Net.read(connection, edit input, 65_536) is :ok(_) {}
+  expect input.utf8_lossy().lines()[1..].map(line => copy line) == offered
+}
+
+test "lines are held back just while nothing has been acknowledged for 2 seconds, and none is lost" (
+  beats: Beats,
+  has_state: Bool,
+) {
+  listener = net.listen("127.0.0.1", 9000)
+  peer = settings.parse_peer("127.0.0.1:9000") else panic("that's an address")
+  with Journal = if has_state { journal.Ledger.new(0) } else { journal.Ledger.off() } {
+    (unsent, _) = tasks.cancel_when(
+      () => tasks.all(() => deliver(peer), () => play_beats(listener, beats)),
+      () => save_steadily(20ms),
+    )
+    expect unsent == 0
+  }
 }
