@@ -16,6 +16,7 @@ Should `--max-age` turn away old corrections too? Its ticket speaks of stale obs
 10. With `--state`, after a stop by SIGTERM or SIGINT, a collector with the same options judges each datagram as if it had never stopped, and sends each kept report once, in order.
 11. A report that's turned away as stale is counted and logged, never reaches the pipeline, and leaves the ring as it was.
 12. A report whose time is within `--max-age` is judged just as it is without the option.
+13. While both keep running, a pipeline that's only slow or stalled gets every report that the backlog took, once and in order.
 
 Rules 2 and 4 give way only when the backlog has no room for the report, as below. Rule 8's reports can be lost to a broken connection, as below, or to a crash, as README.md says.
 
@@ -37,6 +38,7 @@ Rules 2 and 4 give way only when the backlog has no room for the report, as belo
 - The collector retries an unreachable pipeline at least every 2 seconds, plus the time that each try takes, and waits for a slow one as long as it needs.
 - Nothing is written to a new connection for half a second. If the pipeline, or a proxy in front of it, closes even its own side in that time, it counts as unreachable.
 - The pipeline acknowledges nothing, and whatever it sends is ignored. Lines that were in transit when a connection broke are lost rather than sent twice, and the stations' copies of them are still absorbed. The log then has an error, with the number that the pipeline's machine hadn't acknowledged. Those that it had, but the pipeline hadn't read, can't be counted.
+- Once the pipeline's machine has acknowledged nothing for 2 seconds while a line is in transit, no further line is begun on that connection until it acknowledges more, be it one byte. A line that was begun is finished. Each such silence gets one warning, even during a shutdown, so a pipeline that stalls again is warned of again.
 - On SIGTERM or SIGINT, the datagrams that have already arrived are handled, and later ones are lost. Then the pipeline gets 4 seconds to read the backlog and close the connection. If it hasn't closed by then, there's a warning. If reports are left and aren't kept by `--state`, their number is logged and the exit code is 1. That includes those that the pipeline's machine hasn't acknowledged, though they may yet arrive. A bad option exits with 2.
 - If the UDP socket fails, the collector logs "the socket failed", delivers its backlog as on SIGTERM, gives its totals and exits with 1, so that a supervisor restarts it. That holds even if it fails while the last datagrams are read at shutdown.
 - The log shows the first 1,000 bytes of a report, and the first 80 of a malformed datagram. If its reader falls far behind, lines are dropped, but the totals stay exact.

@@ -26,6 +26,13 @@ The log goes to standard error, and ends with the totals. If its reader is stuck
 
 Log to a pipe or a file. A terminal that has stopped holds up the collector, and datagrams can then be lost at the socket, uncounted. A flood can lose them there too, wherever the log goes.
 
+## When the pipeline goes silent
+A machine that has vanished looks much like a pipeline that has stopped reading. So for either, once the machine has acknowledged nothing for 2 seconds while a line is in transit, the collector warns `the pipeline isn't acknowledging reports`. Further reports wait in the backlog, until the machine acknowledges more or the connection ends.
+
+**What can still be lost.** If the machine never answers on that connection again, the lines in transit are lost, even with `--state`, and their copies are absorbed. They're the ones written up to 2 seconds into the silence, which is at most the system's send buffer, or 4 MB by Linux's defaults. The log counts them when the connection ends or the collector stops. Lines that the machine had acknowledged and the pipeline hadn't read are lost too, uncounted. And a backlog that fills up meanwhile drops reports, as usual.
+
+**How long the rest can be held up.** The collector never gives a connection up, even if the address would take a new one. It leaves that to the system, which by Linux's defaults takes about 15 minutes (`net.ipv4.tcp_retries2`), or up to 30 if the pipeline had stalled first. The system's tries come up to 2 minutes apart, so a machine that's back may go unnoticed for that long. A pipeline that has only stalled holds reports up for as long as it stalls. With `--state`, you can restart the collector to get a new connection sooner.
+
 ## Turning away stale observations
 A station that regains its link may resend observations that have long left the ring. With `--max-age HOURS`, a whole number from 1 to 8,760, an `OBS` is stale if its time is more than that many hours before the collector's clock. It isn't forwarded or remembered. Each copy is logged as a warning, `turned away a stale observation`, and counted under `stale` in the totals, unless the ring absorbs it as a duplicate or as superseded. Without the option nothing is stale, and `--state` doesn't save it.
 
@@ -83,7 +90,7 @@ For every state of the backlog (src/backlog.stet):
 With `--state`, a line is *cleared* for sending once the disk has a note that a restart mustn't send it (src/journal.stet):
 - A report is queued for saving, both for the ring and for the backlog, exactly when the backlog takes it.
 - Only cleared lines are written to the pipeline, and at most 100 are cleared at a time. No more are cleared until the disk has confirmed a save. A save that directly follows the end of a connection clears none.
-- Once the journal has let a line be written, no save takes that line back. Only the end of the write, of its connection or of the run does.
+- Once the journal has let a line be written, no save takes that line back. Only the delivery does, when its connection ends or goes silent, or the run stops.
 - When the saved changes are read back, waiting lines keep their order. The only ones left out are at the front: those that were sent, and those that were still cleared when a run ended.
 - The backlog takes back all the saved reports that it's given, in order, unless they exceed one of its two limits. The `--backlog` that's then worked out for them is the smallest that fits.
 - A ring that's made smaller keeps just its latest entries, as many as fit.
@@ -98,6 +105,8 @@ Of two datagrams in a row (src/harms.stet):
 
 The compiler also checks that a new report can only enter the backlog through those rules, that only the backlog's delivery writes lines to the pipeline, and that nothing is sent to a station.
 
+No line is begun unless the latest check for a silent pipeline found none. That the check is right is only tested.
+
 If a read of the UDP socket reports that it has failed, an error is passed to the log, and the stop doesn't count as clean. The exit code that follows is only tested.
 
 ### Where the proofs stop
@@ -111,6 +120,7 @@ If a read of the UDP socket reports that it has failed, an error is passed to th
 - That no original is forwarded twice if `--max-age` is chosen as above. The built program is run that way with three days of 300 stations, one of which resends them.
 - Which reason is given for a malformed datagram, and what the log says. The collector's decisions, totals and log lines are compared with a plain model. That has no key, so those lines show neither the key nor a fingerprint.
 - Delivery from the backlog: to a pipeline that's down, is behind a proxy that hangs up, stalls, closes, resets or waits for its replies to be read, and at shutdown.
+- When a silent pipeline is warned of, and that lines are held back just then, against a model. On real sockets, with Python to drop their packets: a machine that goes silent and then resets, answers again or outlasts a stop.
 - That lines lost to a reset, a close with lines unread or a shutdown are counted or warned of. The count at shutdown is also checked on real sockets.
 - The exit codes, what follows a failure of the UDP socket, and that a restart without `--state` forgets the ring.
 - With `--state`: that stops change nothing that's decided or sent, and that simulated kills, power cuts and disk faults repeat no line and lose no saved report, even during a start or a rewrite of the log. So are the refusals, the warning, and the count of kept reports.

@@ -2,7 +2,8 @@
 //
 // The disk and the pipeline can't be written in one step. So lines are first saved as *cleared*,
 // which means that a restart won't send them, and only then sent. A crash loses those that were
-// cleared and not yet sent, so they're few, and are taken back if their connection ends.
+// cleared and not yet sent, so they're few, and are taken back if their connection ends or goes
+// silent.
 import tasks
 import ./backlog { Waiting }
 import ./image { Batch }
@@ -42,9 +43,9 @@ pub shared port Journal = Ledger {
 default Journal = Ledger.off()
 
 type Delivery =
-  | unconnected
-  | asking   // It has a connection, and a line to write.
-  | sending  // It has been told that it may write a line on that connection.
+  | unconnected  // It has no connection that it may write to.
+  | asking       // It has a connection, and a line to write.
+  | sending      // It has been told that it may write a line on that connection.
 
 // Its counts are of lines that haven't been sent, from the front of the backlog.
 pub type Ledger {
@@ -121,7 +122,8 @@ pub fn Ledger.note_sent(edit self) {
   @next.sent += 1
 }
 
-// The connection has ended, so the lines that were cleared for it have to survive a crash again.
+// The connection has ended or gone silent, so the lines that were cleared for it have to survive a
+// crash again.
 pub fn Ledger.take_back(edit self) {
   claim @delivery is :unconnected
 

@@ -7,21 +7,28 @@ import settings
 import tasks
 
 // A pipeline may stop reading until its own replies are read. So the wait for a line, and for room
-// to write it, are each interrupted this often to discard them.
+// to write it, are each interrupted this often to discard them, and to look for acknowledgments.
 pub const discard_interval = 100ms
 
 // A proxy accepts a connection even when the pipeline behind it is down, and then closes it. All
 // that was written meanwhile would be lost, so a new connection has to last this long first.
 const trial_time = 500ms
 
+// A machine that acknowledges nothing for this long may have vanished, and what's written to it
+// would then be lost. It may only have a stalled pipeline, so its connection is kept.
+const max_silence = 2s
+
 pub type Link {
   socket: net.Conn,
   written_size: Size = 0,
   line_ends: Deque<Int> = Deque(),  // `written_size` after each line that may be in transit
+  heard_size: Int = 0,              // how much had been acknowledged when `is_silent` last looked
+  heard_at: MonotonicTime,          // when it last saw that grow, or saw no line in transit
+  has_warned: Bool = false,         // of the silence since then
 }
 
 pub fn Link.open(peer: settings.Peer) -> Link {
-  link = Link { socket: net.connect(peer.host, peer.port) }
+  link = Link { socket: net.connect(peer.host, peer.port), heard_at: Clock.monotonic() }
   if tasks.sleep(trial_time) is not :woke or link.has_ended() {
     fail error.other("the connection ended as soon as it was made")
   }
@@ -43,26 +50,45 @@ pub fn Link.write_line(edit self, line: Str) {
 
     is_only_stalled = ending is :timed_out and not tasks.is_canceled() and not @has_ended()
     if not is_only_stalled { fail error.other("the connection broke") }
+    _ = @is_silent()
   }
 
   @line_ends.push_back(@written_size)
-  @forget_acknowledged()
+}
+
+// Returns whether nothing has been acknowledged for `max_silence`, with a line in transit, and
+// warns when that begins. Nothing else watches, so ask before each line and during each wait.
+pub fn Link.is_silent(edit self) -> Bool {
+  now = Clock.monotonic()
+  acknowledged_size = @forget_acknowledged()
+  if acknowledged_size > @heard_size or @line_ends.is_empty() {
+    @heard_at = now
+    @has_warned = false
+  }
+
+  @heard_size = acknowledged_size
+  if now - @heard_at < max_silence { return false }
+  if not @has_warned { logging.warn("the pipeline isn't acknowledging reports") }
+  @has_warned = true
+  true
 }
 
 pub fn Link.lines_in_transit(edit self) -> Int {
-  @forget_acknowledged()
+  _ = @forget_acknowledged()
   @line_ends.size
 }
 
-fn Link.forget_acknowledged(edit self) {
+// Returns how many bytes have been acknowledged.
+fn Link.forget_acknowledged(edit self) -> Int {
   acknowledged_size = @written_size - Net.unacked_bytes(@socket)
   while @line_ends.first() is some(end) and end <= acknowledged_size { @line_ends.pop_front() }
+  acknowledged_size
 }
 
 // Discards whatever the pipeline has sent, to see whether the end of its stream follows.
 pub fn Link.has_ended(self) -> Bool {
   while not net.read_would_block(@socket) {
-    if not @discard_input() { return not tasks.is_canceled() }
+    if @discard_input() is not :ok(_) { return not tasks.is_canceled() }
   }
 
   false
@@ -84,9 +110,12 @@ pub fn Link.log_any_loss(edit self) {
 pub fn Link.hang_up(edit self) {
   // A canceled write may be unfinished. A shutdown would then close the socket, and lose its count.
   if not tasks.is_canceled() {
-    @forget_acknowledged()  // From here on, the end of the stream counts as a byte in transit.
+    _ = @forget_acknowledged()  // From here on, the end of the stream counts as a byte in transit.
     Net.shutdown(@socket)
-    while @discard_input() {}
+    while not tasks.is_canceled()
+        and tasks.limit_waits(discard_interval, () => @discard_input()) is :ok(_) | :timed_out {
+      _ = @is_silent()
+    }
   }
 
   if tasks.is_canceled() {
@@ -96,8 +125,8 @@ pub fn Link.hang_up(edit self) {
   }
 }
 
-// Waits for input, and returns false if no more will come.
-fn Link.discard_input(self) -> Bool {
+// Waits for input, or for its end.
+fn Link.discard_input(self) -> Net.read {
   var input = List<u8>()
-  Net.read(@socket, edit input, 65_536) is :ok(_)
+  Net.read(@socket, edit input, 65_536)
 }

@@ -895,6 +895,39 @@ test "at a stop with a stalled pipeline, each report is either in transit or kep
   })
 }
 
+test "the reports that wait for a silent pipeline outlast a stop or a crash" {
+  with_state(() => {
+    start_pipeline()
+    send("a", original("first"))
+    expect forwarded() == [original("first")]
+
+    // The pipeline's machine acknowledges 8 of these. The disk is slow, so the first of the later
+    // ones is cleared for sending only once the silence has been noticed.
+    since = checkpoint()
+    broadcast(List.filled_by(9, i => original("S{i}").pad_end(4000, 'x')))
+    scenarios.set_disk_fault(:slow(700ms))
+    later = List.filled_by(5, i => original("later{i}"))
+    for line in later { broadcast([line, line, line]) }
+    wait(2s)
+    expect since.log_lines().filter(line => not line.contains("absorbed a duplicate"))
+      == ["warn: the pipeline isn't acknowledging reports"]
+
+    scenarios.set_disk_fault(:ok)
+    if each(false, true) {
+      crash()
+    } else {
+      send_sigterm()
+      expect since.was_logged("left unsent count=1") and since.exit_codes() == [1]
+      expect since.was_logged("kept for the next start count=5")
+    }
+
+    scenarios.close("pipeline")
+    _ = restart()
+    start_pipeline()
+    expect forwarded() == later
+  })
+}
+
 // The tests below are of --max-age.
 
 fn original_at(station: Str, at: Moment) -> Text { "OBS {station} {time.format(at)} temp=7.5" }

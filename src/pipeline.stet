@@ -61,6 +61,7 @@ fn next_line(edit connection: Link?) -> Frozen<Text>? {
     if Backlog.take_first() is some(line) { return line }
     if Backlog.is_closed() { return none }
     drop_if_ended(edit connection)
+    _ = is_silent(edit connection)
   }
 }
 
@@ -92,6 +93,7 @@ fn send_with_retries(edit connection: Link?, peer: settings.Peer, line: Str) -> 
 // If this fails, the line's ending wasn't sent, so sending the line again doesn't repeat it.
 fn send(edit connection: Link?, peer: settings.Peer, line: Str) {
   claim before Link.write_line(_, _) { last Journal.ask_to_send returned true }
+  claim before Link.write_line(_, _) { last Link.is_silent returned false }
   claim Link.write_line.calls.size <= 1
   claim (Journal.note_sent called) == (Link.write_line returned _)
 
@@ -99,6 +101,13 @@ fn send(edit connection: Link?, peer: settings.Peer, line: Str) {
     // A write to a connection that the pipeline has closed would succeed, and the line be lost.
     drop_if_ended(edit connection)
     if connection is none { connection = Link.open(peer) }
+    if is_silent(edit connection) {
+      Journal.take_back()
+      _ = tasks.sleep(discard_interval)
+      if tasks.is_canceled() { fail error.other("the pipeline stayed silent") }
+      continue
+    }
+
     if Journal.ask_to_send() { break }
     _ = journal.confirmed.wait_until(discard_interval, () => Journal.ask_to_send())
     if must_give_up() { fail error.other("the line wasn't cleared") }
@@ -107,6 +116,11 @@ fn send(edit connection: Link?, peer: settings.Peer, line: Str) {
   edit open = connection else panic("it has just connected")
   open.write_line(line)
   Journal.note_sent()
+}
+
+fn is_silent(edit connection: Link?) -> Bool {
+  edit open = connection else return false
+  open.is_silent()
 }
 
 fn drop_if_ended(edit connection: Link?) {

@@ -453,3 +453,16 @@ test "lines are held back just while nothing has been acknowledged for 2 seconds
     expect unsent == 0
   }
 }
+
+test "a silence is also warned of while a write waits for room, and during a shutdown" {
+  lines = List.filled_by(each(10, 100), i => "{i}".pad_end(4000, 'x'))
+  (unsent, received) = shut_down_with(lines, listener => {
+    _ = tasks.sleep(2400ms)  // The first line was written after half a second.
+    expect silence_warnings() == 0
+    _ = tasks.sleep(600ms)
+    expect silence_warnings() == 1
+    read_and_reply(listener, 0s)
+  })
+
+  expect unsent == 0 and received == lines and Log.lines.size == 1
+}
