@@ -466,6 +466,47 @@ test "a socket that fails while it's being emptied at SIGTERM is logged, and the
   })
 }
 
+fn send_sighup() { scenarios.reload_config([]) }
+
+// With the pipeline down. Returns the reports.
+fn send_fifty_around_sighup() -> List<Text> {
+  reports = List.filled_by(50, i => original("S{i}"))
+  since = checkpoint()
+  broadcast(reports)
+  send_sighup()
+  broadcast(reports)
+  expect since.log_lines().count(line => line == "info: ignored SIGHUP") == 1
+  reports
+}
+
+const fifty_twice =
+  "forwarded=50 corrections=0 duplicates=50 superseded=0 malformed=0 dropped=0 stale=0"
+
+test "SIGHUP is logged, and loses neither the backlog nor the ring" {
+  with_collector(() => {
+    since = checkpoint()
+    reports = send_fifty_around_sighup()
+    start_pipeline()
+    expect forwarded() == reports
+    expect final_totals() == fifty_twice and since.exit_codes() == [0]
+  })
+}
+
+test "SIGHUP doesn't cut a shutdown short" {
+  with_collector(() => {
+    _ = send_fifty_around_sighup()
+    since = checkpoint()
+    (totals, _) = tasks.all(final_totals, () => {
+      wait(1s)
+      send_sighup()
+    })
+
+    expect totals == fifty_twice and since.was_logged("ignored SIGHUP")
+    expect since.was_logged("left unsent count=50") and since.exit_codes() == [1]
+    expect checkpoint().at - since.at >= 4000
+  })
+}
+
 // The tests below are of --state.
 
 fn with_state(options: [Str] = [], scene: fn()) {

@@ -50,6 +50,11 @@ fn start(program: Str, port: net.Port, log: exec.Stdio) -> exec.Child {
   server
 }
 
+// A stuck log makes the shutdown long, and no part of it may be cut short by SIGHUP.
+fn hang_up_on(server: exec.Child) {
+  while tasks.sleep(100ms) is :woke { _ = Exec.signal(server, :hup, false) }
+}
+
 fn check(program: Str, port: net.Port, reader: Reader) {
   server = start(program, port, :pipe)
   output = Exec.stream(server, :output) else panic("it has a pipe for its output")
@@ -68,7 +73,10 @@ fn check(program: Str, port: net.Port, reader: Reader) {
     if logged.last() != "info: {totals}" { panic("the log didn't end with the totals") }
   }
 
-  ending = tasks.limit_waits(30s, () => Exec.wait(server))
+  ending = tasks.cancel_when(
+    () => tasks.limit_waits(30s, () => Exec.wait(server)),
+    () => hang_up_on(server),
+  )
   if ending is not :exited(0) { panic("the collector didn't stop cleanly") }
   expected: List<Text> = if reader is :resumes { [] } else { ["{totals} unsent=0"] }
   if read_to_end(output) != expected { panic("standard output had the wrong lines") }
