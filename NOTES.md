@@ -40,6 +40,7 @@ Rules 2 and 4 give way only when the backlog has no room for the report, as belo
 - The pipeline acknowledges nothing, and whatever it sends is ignored. Lines that were in transit when a connection broke are lost rather than sent twice, and the stations' copies of them are still absorbed. The log then has an error, with the number that the pipeline's machine hadn't acknowledged. Those that it had, but the pipeline hadn't read, can't be counted.
 - Once the pipeline's machine has acknowledged nothing for 2 seconds while a line is in transit, no further line is begun on that connection until it acknowledges more, be it one byte. A line that was begun is finished. Each such silence gets one warning, even during a shutdown, so a pipeline that stalls again is warned of again.
 - On SIGTERM or SIGINT, the datagrams that have already arrived are handled, and later ones are lost. Then the pipeline gets 4 seconds to read the backlog and close the connection. If it hasn't closed by then, there's a warning. If reports are left and aren't kept by `--state`, their number is logged and the exit code is 1. That includes those that the pipeline's machine hasn't acknowledged, though they may yet arrive. A bad option exits with 2.
+- SIGHUP is logged as `ignored SIGHUP`, and changes nothing, even during a shutdown. Several at once may share a line. One that comes after the pipeline's part of a shutdown isn't logged, so that the log ends with the totals.
 - If the UDP socket fails, the collector logs "the socket failed", delivers its backlog as on SIGTERM, gives its totals and exits with 1, so that a supervisor restarts it. That holds even if it fails while the last datagrams are read at shutdown.
 - The log shows the first 1,000 bytes of a report, and the first 80 of a malformed datagram. If its reader falls far behind, lines are dropped, but the totals stay exact.
 - At shutdown, the log's reader gets 5 seconds to catch up, so that the log can end with the totals. If it doesn't, or has gone, the totals and the number left unsent are printed on standard output. A stuck reader delays the exit by about 10 seconds, and doesn't change its code.

@@ -122,7 +122,7 @@ If a read of the UDP socket reports that it has failed, an error is passed to th
 - Delivery from the backlog: to a pipeline that's down, is behind a proxy that hangs up, stalls, closes, resets or waits for its replies to be read, and at shutdown.
 - When a silent pipeline is warned of, and that lines are held back just then, against a model. On real sockets, with Python to drop their packets: a machine that goes silent and then resets, answers again or outlasts a stop.
 - That lines lost to a reset, a close with lines unread or a shutdown are counted or warned of. The count at shutdown is also checked on real sockets.
-- The exit codes, what follows a failure of the UDP socket, and that a restart without `--state` forgets the ring.
+- The exit codes, that SIGHUP changes nothing, what follows a failure of the UDP socket, and that a restart without `--state` forgets the ring.
 - With `--state`: that stops change nothing that's decided or sent, and that simulated kills, power cuts and disk faults repeat no line and lose no saved report, even during a start or a rewrite of the log. So are the refusals, the warning, and the count of kept reports.
 - The built program with `--state`, killed or stopped amid 20,000 reports, and its folder's size and permissions. That it keeps up with 5,000 reports a second was measured by hand.
 - The built program on real sockets, with 120,000 reports sent three times each, and the largest datagrams.

@@ -118,6 +118,18 @@ fn collect(socket: net.Socket, edit collector: Collector) -> Bool {
   has_stopped_cleanly
 }
 
+// Returns once it's canceled. SIGHUP does no harm before or after that either, since a program that
+// uses `Reload` catches it from `serving.begin` on.
+fn log_hangups() {
+  var seen = 0
+  while not tasks.is_canceled() {
+    if Reload.wait(seen) is :again(total) {
+      logging.info("ignored SIGHUP")
+      seen = total
+    }
+  }
+}
+
 // Returns whether the socket lasted, and how many lines weren't sent or are still in transit.
 fn serve(
   socket: net.Socket,
@@ -127,10 +139,12 @@ fn serve(
 ) -> (Bool, Int) {
   port = LocalPort.of_socket(socket) else panic("an open UDP socket has a port")
   Console.line("listening on {options.listen.line_with_port(port)}")
-  tasks.race(
+  (has_stopped_cleanly, undelivered, _) = tasks.race(
     () => collect(socket, edit collector),
     () => pipeline.deliver(options.forward, first_line),
+    log_hangups,
   )
+  (has_stopped_cleanly, undelivered)
 }
 
 fn run_in_memory(options: Options) -> u8 {
