@@ -42,6 +42,7 @@ Rules 2 and 4 give way only when the backlog has no room for the report, as belo
 - On SIGTERM or SIGINT, the datagrams that have already arrived are handled, and later ones are lost. Then the pipeline gets 4 seconds to read the backlog and close the connection. If it hasn't closed by then, there's a warning. If reports are left and aren't kept by `--state`, their number is logged and the exit code is 1. That includes those that the pipeline's machine hasn't acknowledged, though they may yet arrive. A bad option exits with 2.
 - SIGHUP is logged as `ignored SIGHUP`, and changes nothing, even during a shutdown. Several at once may share a line. One that comes after the pipeline's part of a shutdown isn't logged, so that the log ends with the totals.
 - If the UDP socket fails, the collector logs "the socket failed", delivers its backlog as on SIGTERM, gives its totals and exits with 1, so that a supervisor restarts it. That holds even if it fails while the last datagrams are read at shutdown.
+- Datagrams that are lost at the socket aren't in the log's totals, and don't change the exit code. Their count ends when the collector stops receiving. The warning before the totals is given even if the count hasn't grown, or the one before it is under a second old.
 - The log shows the first 1,000 bytes of a report, and the first 80 of a malformed datagram. If its reader falls far behind, lines are dropped, but the totals stay exact.
 - At shutdown, the log's reader gets 5 seconds to catch up, so that the log can end with the totals. If it doesn't, or has gone, the totals and the number left unsent are printed on standard output. A stuck reader delays the exit by about 10 seconds, and doesn't change its code.
 

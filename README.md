@@ -24,7 +24,7 @@ sleep 1; kill $!; wait
 
 The log goes to standard error, and ends with the totals. If its reader is stuck or gone by then, they're printed on standard output. There `forwarded` counts the reports that the backlog took, whether or not the pipeline went on to read them.
 
-Log to a pipe or a file. A terminal that has stopped holds up the collector, and datagrams can then be lost at the socket, uncounted. A flood can lose them there too, wherever the log goes.
+Log to a pipe or a file. A terminal that has stopped holds up the collector, and datagrams can then be lost at the socket. A flood or a pause can lose them there too, wherever the log goes. On Linux, the log then warns `datagrams were lost at the socket count=N`, where N is all since the collector started. It does so within 5 seconds of a loss or of resuming, at most once a second, and once more before the totals. Totals that are printed on standard output then end with `lost=N`. Other systems give no count, and nothing is said.
 
 ## When the pipeline goes silent
 A machine that has vanished looks much like a pipeline that has stopped reading. So for either, once the machine has acknowledged nothing for 2 seconds while a line is in transit, the collector warns `the pipeline isn't acknowledging reports`. Further reports wait in the backlog, until the machine acknowledges more or the connection ends.
@@ -126,6 +126,7 @@ If a read of the UDP socket reports that it has failed, an error is passed to th
 - With `--state`: that stops change nothing that's decided or sent, and that simulated kills, power cuts and disk faults repeat no line and lose no saved report, even during a start or a rewrite of the log. So are the refusals, the warning, and the count of kept reports.
 - The built program with `--state`, killed or stopped amid 20,000 reports, and its folder's size and permissions. That it keeps up with 5,000 reports a second was measured by hand.
 - The built program on real sockets, with 120,000 reports sent three times each, and the largest datagrams.
+- The warnings of datagrams lost at the socket, and their timing. Their count is also checked on the built program, paused while 20,000 reports arrive.
 - The built program with the default backlog filled to both of its limits.
 - The built program with a log whose reader resumes late, stays stuck or hangs up: it goes on forwarding, exits, and gives exact totals.
 - The built program with `--state` on a slow machine, whose pipeline keeps hanging up: it goes on, and repeats no line after a kill. That's slow/slow_machine.stet, which needs strace, and is run by hand as its first lines say.

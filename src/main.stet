@@ -17,6 +17,7 @@ import ./collector { Collector, MaxAge }
 import ./fingerprint { SecretKey }
 import ./journal { Journal, Ledger }
 import ./link
+import ./losses
 import ./pipeline { Backlog }
 import ./ring { Capacity }
 import ./state
@@ -100,22 +101,26 @@ fn wait_for_stop() {
   )
 }
 
-// Receives until it's told to stop, and then gives the backlog time to empty. Returns false if the
-// socket failed.
-fn collect(socket: net.Socket, edit collector: Collector) -> Bool {
+// Receives until it's told to stop, and then gives the backlog time to empty. Returns whether the
+// socket lasted, and how many datagrams had been lost there when it stopped receiving.
+fn collect(socket: net.Socket, edit collector: Collector) -> (Bool, Int) {
   // No failure of the socket passes for a clean stop.
-  claim result
+  claim result.0
     == not (Udp.receive returned :closed | :malformed or Udp.receive_now returned :closed)
-  claim result or logging.error called
+  claim result.0 or logging.error called
 
-  was_told_to_stop =
-    tasks.cancel_when(() => receive_datagrams(socket, edit collector), wait_for_stop)
+  (was_told_to_stop, _, lost_earlier) = tasks.race(
+    () => receive_datagrams(socket, edit collector),
+    wait_for_stop,
+    () => losses.watch(socket),
+  )
   has_stopped_cleanly = was_told_to_stop and empty_socket(socket, edit collector)
   if not has_stopped_cleanly { logging.error("the socket failed") }
+  lost = losses.count(socket, lost_earlier)
 
   pipeline.close_backlog()
   _ = tasks.sleep(shutdown_timeout)  // This is canceled as soon as the backlog has been delivered.
-  has_stopped_cleanly
+  (has_stopped_cleanly, lost)
 }
 
 // Returns once it's canceled. SIGHUP does no harm before or after that either, since a program that
@@ -130,30 +135,35 @@ fn log_hangups() {
   }
 }
 
-// Returns whether the socket lasted, and how many lines weren't sent or are still in transit.
+data Outcome {
+  has_stopped_cleanly: Bool,  // The socket lasted.
+  lost: Int,                  // datagrams that the system dropped at the socket
+  undelivered: Int,           // lines that weren't sent, or are still in transit
+}
+
 fn serve(
   socket: net.Socket,
   options: Options,
   edit collector: Collector,
   first_line: Frozen<Text>? = none,
-) -> (Bool, Int) {
+) -> Outcome {
   port = LocalPort.of_socket(socket) else panic("an open UDP socket has a port")
   Console.line("listening on {options.listen.line_with_port(port)}")
-  (has_stopped_cleanly, undelivered, _) = tasks.race(
+  ((has_stopped_cleanly, lost), undelivered, _) = tasks.race(
     () => collect(socket, edit collector),
     () => pipeline.deliver(options.forward, first_line),
     log_hangups,
   )
-  (has_stopped_cleanly, undelivered)
+  Outcome { has_stopped_cleanly, lost, undelivered }
 }
 
 fn run_in_memory(options: Options) -> u8 {
   socket = net.listen_udp(options.listen.host, options.listen.port)
   var collector = Collector.new(SecretKey.random(), options.capacity, options.max_age)
   with Backlog = Queue.new(options.backlog) {
-    (has_stopped_cleanly, unsent) = serve(socket, options, edit collector)
-    summary.publish(collector.totals, unsent)
-    if has_stopped_cleanly and unsent == 0 { 0 } else { 1 }
+    Outcome { has_stopped_cleanly, lost, undelivered } = serve(socket, options, edit collector)
+    summary.publish(collector.totals, lost, undelivered)
+    if has_stopped_cleanly and undelivered == 0 { 0 } else { 1 }
   }
 }
 
@@ -176,14 +186,14 @@ fn run_with_state(options: Options, path: Path) -> u8 {
   var collector =
     Collector.restore(SecretKey.from_saved(image.key), take image.ring, options.max_age)
   with Backlog = take queue, Journal = Ledger.new(backlog_size) {
-    (has_stopped_cleanly, undelivered) = folder.save_during(() => {
+    Outcome { has_stopped_cleanly, lost, undelivered } = folder.save_during(() => {
       logging.log(:info, "restored", numbers: [("ring", ring_size), ("backlog", backlog_size)])
       serve(socket, options, edit collector, first_line)
     }) else return 1
 
     in_transit = undelivered - Journal.unsent()
     kept = if Journal.has_failed() { 0 } else { Journal.unsent() }
-    summary.publish(collector.totals, in_transit, kept)
+    summary.publish(collector.totals, lost, in_transit, kept)
     if has_stopped_cleanly and in_transit == 0 and not Journal.has_failed() { 0 } else { 1 }
   }
 }

@@ -577,6 +577,7 @@ test "lost datagrams are warned of within 5 seconds, at most once a second, and 
 
     expect losses_logged(stopping).last() == if lost > 0 { some(lost) } else { none }
     expect stopping.log_lines().last() is some(line) and line.ends_with(" dropped=0 stale=0")
+    expect stopping.exit_codes() == [1]  // for the report that was left unsent
   })
 }
 

@@ -5,6 +5,7 @@ import logging
 import runtime
 import tasks
 import ./collector { Totals }
+import ./losses
 
 // How long the log's reader has to catch up. Without a limit, a stuck one would keep the collector
 // from exiting.
@@ -12,9 +13,9 @@ const catch_up_timeout = 5s
 const print_timeout = 500ms
 const poll_interval = 10ms
 
-// Logs the totals, and how many reports were left unsent or kept. If they may not reach the log's
-// reader, they go to standard output too.
-pub fn publish(totals: Totals, unsent: Int, kept: Int = 0) {
+// Logs the totals, how many datagrams were lost at the socket, and how many reports were left
+// unsent or kept. If they may not reach the log's reader, they go to standard output too.
+pub fn publish(totals: Totals, lost: Int, unsent: Int, kept: Int = 0) {
   deadline = Clock.monotonic() + catch_up_timeout
   _ = wait_for_log(deadline)
   lost_before = runtime.read(:log_lost)
@@ -22,6 +23,11 @@ pub fn publish(totals: Totals, unsent: Int, kept: Int = 0) {
   if kept > 0 {
     logging.log(:info, "reports were kept for the next start", numbers: [("count", kept)])
     counts.push(("kept", kept))
+  }
+
+  if lost > 0 {
+    losses.warn(lost)
+    counts.push(("lost", lost))
   }
 
   if unsent > 0 {
