@@ -1,5 +1,6 @@
 // These tests run the real main on a simulated network and clock. Its date is 2027-03-01, just
 // after 09:00 UTC.
+import file_details
 import sockets { Datagrams }
 import test_peers
 import time
@@ -821,6 +822,39 @@ test "a folder whose log has been emptied or removed isn't taken for a new one" 
     since = checkpoint()
     expect restart() is [line] and line.starts_with("error: the state folder is damaged")
     expect since.exit_codes() == [1]
+  })
+}
+
+const exposed = "warn: the saved state was open to other users"
+
+fn set_mode(path: Path, mode: Int) {
+  file_details.chmod(path, mode) catch _ { panic("the mode couldn't be set") }
+}
+
+fn mode_of(path: Path) -> Int? {
+  file_details.metadata(path, false)?.mode catch _ { none }
+}
+
+test "a folder that's restored with looser modes has the collector's files made private" {
+  with_state(() => {
+    start_pipeline()
+    send_in_turn([original("A")])
+    expect forwarded() == [original("A")]
+    send_sigterm()
+    scenarios.close("pipeline")
+
+    own: List<Path> = ["state/state.0", "state/state.1", "state/state.end"]
+    scenarios.write_file("state/notes.txt", "mine")
+    set_mode("state", 0o755)
+    for path in own + ["state/notes.txt"] { set_mode(path, 0o644) }
+    expect restart() == [exposed, "info: restored ring=1 backlog=0"]
+    expect own.all(path => mode_of(path) == 0o600)
+    expect mode_of("state/notes.txt") == 0o644 and mode_of("state") == 0o755
+
+    send_in_turn([original("A")])
+    expect final_totals()
+      == "forwarded=0 corrections=0 duplicates=1 superseded=0 malformed=0 dropped=0 stale=0"
+    expect restart() == ["info: restored ring=1 backlog=0"]
   })
 }
 

@@ -105,6 +105,13 @@ fn check_interruption(port: net.Port, is_killed: Bool) {
   if stations - received.size > (if is_killed { 100 } else { 0 }) { panic("too many were lost") }
 }
 
+fn check_privacy(folder: Path) {
+  for name in io.list_names(folder) {
+    details = file_details.metadata("{folder}/{name}", false) else panic("the file has gone")
+    if details.mode & 0o077 != 0 { panic("others can read a file") }
+  }
+}
+
 // 40 MB of reports pass through a ring of 1,000, and no more than 500 wait at a time.
 fn check_long_run(port: net.Port) {
   listener = net.listen("127.0.0.1", port)
@@ -128,13 +135,14 @@ fn check_long_run(port: net.Port) {
 
   connection = none
   first.stop()
-  for name in io.list_names(folder) {
-    details = file_details.metadata("{folder}/{name}", false) else panic("the file has gone")
-    if details.mode & 0o077 != 0 { panic("others can read a file") }
-  }
+  check_privacy(folder)
 
+  // A careless copy would leave them so.
+  for name in io.list_names(folder) { file_details.chmod("{folder}/{name}", 0o644) }
   var second = start(port, "long", 1000)
+  second.skip_to("warn: the saved state was open to other users")
   second.skip_to("info: restored ring=1000 backlog=0")
+  check_privacy(folder)
   second.send_reports(stations - 1000, stations, size: 2000)
   if Exec.signal(second.child, :int, false) is not :done { panic("the collector has gone") }
   second.skip_to("info: totals forwarded=0 corrections=0 duplicates=3000 ")
