@@ -858,6 +858,51 @@ test "a folder that's restored with looser modes has the collector's files made 
   })
 }
 
+type OthersRights = Int where 0 <= it <= 0o77
+type Chmod = works | is_denied | does_nothing
+
+test "whatever their modes, the collector's files are private before it runs, or it refuses" (
+  rights: [OthersRights?; 4],
+  has_crashed: Bool,
+  chmod: Chmod,
+) {
+  with_state(() => {
+    broadcast([original("A")])
+    if has_crashed { scenarios.kill() } else { send_sigterm() }
+    scenarios.write_file("state/state.torn", "what an earlier crash cut short")
+    scenarios.write_file("state/state.bak", "someone's copy")
+    set_mode("state/state.bak", 0o666)
+
+    var own = List<Path>(), was_open = false
+    for i, name in ["0", "1", "end", "torn"] {
+      path: Path = "state/state.{name}"
+      if mode_of(path) is none { continue }
+      set_mode(path, 0o600 + (rights[i] else 0))
+      if (rights[i] else 0) > 0 { was_open = true }
+      own.push(path)
+    }
+
+    is_refused = was_open and chmod is not :works
+    if is_refused {
+      FileControl.chmod_in.answer_next(if chmod is :is_denied { :failed(:denied) } else { :done })
+    }
+
+    saved = own.map(path => scenarios.read_file_bytes("{path}"))
+    since = checkpoint()
+    logged = restart()
+    expect logged.count(line => line == exposed) == if was_open { 1 } else { 0 }
+    if is_refused {
+      expect since.was_logged("error: the state folder can't be written")
+      expect since.exit_codes() == [1] and not since.was_logged("restored")
+      expect own.map(path => scenarios.read_file_bytes("{path}")) == saved
+      _ = restart()
+    }
+
+    expect since.was_logged("info: restored ring=1 backlog=1")
+    expect own.all(path => mode_of(path) == 0o600) and mode_of("state/state.bak") == 0o666
+  })
+}
+
 type Site = Int where 0 <= it <= 3
 type Happening = report(is_correction: Bool, site: Site, minute: Bool) | stop_and_start
 type Story = List<Happening> where it.size <= 12
