@@ -48,6 +48,7 @@ Rules 2 and 4 give way only when the backlog has no room for the report, as belo
 
 ## Other rules, with `--state`
 - A missing folder is created. One that has none of the collector's files starts a new collector, with a new random key, and other files in it are ignored. One whose log has been removed or emptied since a stop is damaged. Only the collector's user can read what's saved.
+- The collector's files are state.0, state.1, state.end and state.torn. Before it saves anything, it gives mode 600 to each one that a group or others have any right to, and warns once. Their owner isn't changed, nor is the mode of the folder or of another file. If that fails, or the disk ignores modes, as exFAT does, the folder counts as one that can't be written, even if it's new. A damaged folder keeps its modes.
 - Before it handles a datagram, the collector logs `restored ring=R backlog=B`. Restored reports go to the pipeline ahead of new ones. The first is the one being sent, and the rest count toward both of the backlog's limits. The totals start at 0, and don't count them.
 - `--max-age` isn't saved, and doesn't apply to the entries and reports that a start restores.
 - A saved ring that exceeds `--capacity` is evicted in the usual order until it fits, and a later start doesn't bring those entries back. Waiting reports stay.

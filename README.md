@@ -43,7 +43,7 @@ A `COR` is never stale, since the pipeline may have the value that it corrects. 
 For example, 300 stations that report every 10 minutes make 1,800 reports an hour. The default ring then reaches back 55 hours, and `--max-age 48` leaves some room. For 72 hours, `--capacity` has to be over 129,600. Lean toward a larger ring rather than a lower limit, since even the first copy of a stale observation is turned away.
 
 ## Carrying on after a restart
-With `--state FOLDER`, the collector keeps its ring, its secret key and its backlog there, in files that only its user can read. Without it, nothing is saved. Reports that are still waiting at shutdown are kept, and the next start sends them first. The ring then takes twice the memory, and the backlog little more.
+With `--state FOLDER`, the collector keeps its ring, its secret key and its backlog there, in files that only its user can read. If a copy has left them open to others, a start warns `the saved state was open to other users` and makes them private again, or refuses if it can't. The key stays the same, so begin a new folder if someone may have read it. Without `--state`, nothing is saved. Reports that are still waiting at shutdown are kept, and the next start sends them first. The ring then takes twice the memory, and the backlog little more.
 
 Each line waits for the disk before it goes to the pipeline, up to 100 at a time. So 5,000 reports a second need a disk that syncs within about 15 ms. A start reads the whole folder before it listens, which takes 0.1 s for the default ring, and up to 6 s after a crash with the default backlog full of the largest reports.
 
@@ -123,7 +123,7 @@ If a read of the UDP socket reports that it has failed, an error is passed to th
 - When a silent pipeline is warned of, and that lines are held back just then, against a model. On real sockets, with Python to drop their packets: a machine that goes silent and then resets, answers again or outlasts a stop.
 - That lines lost to a reset, a close with lines unread or a shutdown are counted or warned of. The count at shutdown is also checked on real sockets.
 - The exit codes, that SIGHUP changes nothing, what follows a failure of the UDP socket, and that a restart without `--state` forgets the ring.
-- With `--state`: that stops change nothing that's decided or sent, and that simulated kills, power cuts and disk faults repeat no line and lose no saved report, even during a start or a rewrite of the log. So are the refusals, the warning, and the count of kept reports.
+- With `--state`: that stops change nothing that's decided or sent, and that simulated kills, power cuts and disk faults repeat no line and lose no saved report, even during a start or a rewrite of the log. So are the refusals, the warnings, the count of kept reports, and that the files are made private whatever their modes.
 - The built program with `--state`, killed or stopped amid 20,000 reports, and its folder's size and permissions. That it keeps up with 5,000 reports a second was measured by hand.
 - The built program on real sockets, with 120,000 reports sent three times each, and the largest datagrams.
 - The warnings of datagrams lost at the socket, and their timing. Their count is also checked on the built program, paused while 20,000 reports arrive.

@@ -903,6 +903,29 @@ test "whatever their modes, the collector's files are private before it runs, or
   })
 }
 
+test "a new folder on a disk that ignores modes is refused" {
+  with_state(() => {
+    send_sigterm()
+    scenarios.main_host().edit_disk(disk => { disk.fixed_mode = 0o755 })
+    since = checkpoint()
+    expect restart(["--capacity", "1"], folder: "new").has(exposed)
+    expect since.was_logged("error: the state folder can't be written")
+    expect since.exit_codes() == [1] and not since.was_logged("restored")
+  })
+}
+
+test "another's file that has the log's name keeps its mode" {
+  with_state(() => {
+    send_sigterm()
+    scenarios.write_file("other/state.0", "someone's notes on the state of things\n".repeat(10))
+    set_mode("other/state.0", 0o644)
+    since = checkpoint()
+    expect restart(["--capacity", "1"], folder: "other") is [line]
+      and line.starts_with("error: the state folder is damaged")
+    expect since.exit_codes() == [1] and mode_of("other/state.0") == 0o644
+  })
+}
+
 type Site = Int where 0 <= it <= 3
 type Happening = report(is_correction: Bool, site: Site, minute: Bool) | stop_and_start
 type Story = List<Happening> where it.size <= 12
