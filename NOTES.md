@@ -1,8 +1,5 @@
 # Notes
 
-## Open question
-Should `--max-age` turn away old corrections too? Its ticket speaks of stale observations, and has no case of an old correction. SPEC.md and rule 2 say that a correction is always forwarded, and the pipeline may have an original that has left the ring. So only originals are turned away. The price is that a resent correction that has left the ring is forwarded again, however old it is.
-
 ## Rules that must always hold
 1. A report identical to one still in the ring is never forwarded twice, however slow the disk or the network, and whatever the pipeline sends.
 2. A correction is always forwarded, and replaces the original in the ring. The exception is a copy of the correction in the ring, which is absorbed.
@@ -53,7 +50,7 @@ Rules 2 and 4 give way only when the backlog has no room for the report, as belo
 - `--max-age` isn't saved, and doesn't apply to the entries and reports that a start restores.
 - A saved ring that exceeds `--capacity` is evicted in the usual order until it fits, and a later start doesn't bring those entries back. Waiting reports stay.
 - If the saved reports after the first are more than twice `--backlog`, or more than `--backlog` of them are originals, the collector names the smallest `--backlog` that fits, and exits with 2.
-- If the folder is damaged, can't be read or written, or is in use, the collector says which and exits with 1. A start that's refused, or that can't listen, loses nothing that was saved.
+- If the folder is damaged, can't be read or written, or is in use, the collector says which and exits with 1. After a crash, though, a log that has lost its end isn't always seen to be damaged. A start that's refused, or that can't listen, loses nothing that was saved.
 - At shutdown, each report that hasn't been written to the pipeline in full is kept, and their number is logged, or printed with the totals if the log is stuck. They don't make the exit code 1. Lines in transit still count as unsent, and aren't sent again.
 - After a crash that came while it was receiving datagrams, the next start warns that the last run didn't stop cleanly. It also warns after one during the 4 seconds of a shutdown, but not after a failed socket.
 - A report is only written to the pipeline once it's on the disk, so a slow disk holds reports up in the backlog.

@@ -67,6 +67,16 @@ The pipeline gets each forwarded report as the station wrote it, in order, follo
 
 Stations get no replies and aren't authenticated. The secret key stops a forger from getting a real report taken for a duplicate, but anyone who can reach the port can send a correction, so keep it on the stations' own network.
 
+## Limits
+- The pipeline's program acknowledges nothing, so lines in transit can be lost for good, even with `--state`. If a proxy reads lines for over half a second and then throws them away, nothing even warns of it.
+- The pipeline can be left with a value that was corrected, with no warning: by a late copy of an earlier correction, or by a copy of the original once the correction has been evicted.
+- `--max-age` doesn't turn away old corrections.
+- A correction is dropped, and counted, if twice `--backlog` reports are waiting.
+- Reports from up to 24 hours ahead can crowd the others out of the ring, even with `--max-age`.
+- A second Ctrl-C ends the collector at once, like a kill. So does a Ctrl-C after SIGTERM.
+- Standard output that can't be written turns exit code 0 into 101.
+- After a crash, a saved log that has lost its end, as in an unfinished copy, isn't always refused as damaged. Reports may then be lost or sent twice.
+
 ## What's proved
 Of a datagram's bytes (src/protocol.stet has the definition, and takes RFC 3339's from Stet's library):
 - A datagram is accepted exactly when it's a report as described above. Its kind, station, time and content are then the ones that it spells. No datagram makes the parser panic.
@@ -113,7 +123,7 @@ If a read of the UDP socket reports that it has failed, an error is passed to th
 - "That report" means one with the same kind, station, time and fingerprint. Two different reports for one station and time have a 1 in 2^64 chance of the same fingerprint, if SipHash is as good as it's thought to be.
 - Those about reports begin when the collector is handed a datagram and the time, and end when a line leaves the backlog or is handed to the log. That the pipeline then gets it, once and in order, is only tested. A line that's in transit when the connection breaks or the collector exits can be lost, even with `--state`, and its copies are still absorbed.
 - Those about `--state` each cover one step. That a restart brings back the same ring, key and backlog, repeats nothing that's in the ring, and loses no more than "What a crash can lose" says, is only tested. That the saved key is the random one was only checked by hand.
-- The disk has to keep what it has synced. After a crash, a saved log that has lost its end, as in an unfinished copy, can still open. Reports may then be lost or sent twice.
+- The disk has to keep what it has synced, and a copy of the folder has to be whole.
 
 ## What's only tested
 - That main hands over each datagram, including those still in the socket at SIGTERM, and uses its options, such as `--backlog` for the backlog's limit and `--max-age` for the limit on age.
