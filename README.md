@@ -100,7 +100,7 @@ For every state of the backlog (src/backlog.stet):
 With `--state`, a line is *cleared* for sending once the disk has a note that a restart mustn't send it (src/journal.stet):
 - A report is queued for saving, both for the ring and for the backlog, exactly when the backlog takes it.
 - Only cleared lines are written to the pipeline, and at most 100 are cleared at a time. No more are cleared until the disk has confirmed a save. A save that directly follows the end of a connection clears none.
-- Once the journal has let a line be written, no save takes that line back. Only the delivery does, when its connection ends or goes silent, or the run stops.
+- Once the journal has let a line be written, no save takes that line back. That the delivery doesn't give it back during the write is only tested.
 - When the saved changes are read back, waiting lines keep their order. The only ones left out are at the front: those that were sent, and those that were still cleared when a run ended.
 - The backlog takes back all the saved reports that it's given, in order, unless they exceed one of its two limits. The `--backlog` that's then worked out for them is the smallest that fits.
 - A ring that's made smaller keeps just its latest entries, as many as fit.

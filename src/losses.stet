@@ -11,8 +11,9 @@ const warning_interval = 1s
 pub fn watch(socket: net.Socket) -> Int {
   var lost = 0
   while tasks.sleep(warning_interval) is :woke {
-    earlier = replace(edit lost, count(socket, lost))
-    if lost > earlier { warn(lost) }
+    latest = count(socket, lost)
+    if latest > lost { warn(latest) }
+    lost = latest
   }
 
   lost
