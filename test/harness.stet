@@ -5,6 +5,7 @@ import net
 import settings
 import streams
 import system
+import tasks
 import unix
 
 // A script may use the next few too.
@@ -31,21 +32,43 @@ pub fn Lines.skip_to(edit self, prefix: Str) -> Text {
   panic("the stream ended without the line")
 }
 
-pub type Collector { child: exec.Child, radio: net.Socket, log_lines: Lines? }
+// Returns the rest of the next line, which has to begin with `prefix`.
+pub fn Lines.expect_next(edit self, prefix: Str) -> Text {
+  line = @next() else panic("the stream has ended")
+  line.strip_prefix(prefix) else panic("the stream has the wrong line")
+}
 
-// Returns once it's listening. `log` is where its standard error goes.
-pub fn Collector.start(port: net.Port, options: [Text] = [], log: exec.Stdio = :pipe) -> Collector {
+pub fn Lines.read_to_end(edit self) -> List<Text> {
+  var lines = List<Text>()
+  while @next() is some(line) { lines.push(line) }
+  lines
+}
+
+pub fn Lines.close(self) { Net.close(@stream) }
+
+pub type Collector { child: exec.Child, radio: net.Socket, pub output: Lines, log_lines: Lines? }
+
+// Returns once it's listening. `log` is where its standard error goes, and `under` is a command
+// that's to run it.
+pub fn Collector.start(
+  port: net.Port,
+  options: [Text] = [],
+  log: exec.Stdio = :pipe,
+  under: [Text] = [],
+) -> Collector {
   program = Env.get("PROGRAM") else panic("PROGRAM isn't set")
   address = "127.0.0.1:{port}"
-  addresses: List<Text> = ["--listen", address, "--forward", address]
-  command = exec.any_program(program, addresses + options)
+  usual: List<Text> = ["{program}", "--listen", address, "--forward", address]
+  words = under + usual + options
+  command = exec.any_program(words[0], words[1..])
   :started(child) = exec.start(command, exec.Start { output: :pipe, error: log })
     else panic("the collector didn't start")
-  if Exec.stream(child, :output)?.next() is none { panic("the collector didn't start") }
+  var output = Lines.new(Exec.stream(child, :output) else panic("its output is a pipe"))
+  _ = output.expect_next("listening on ")
 
   :ok(radio) = Udp.connect("127.0.0.1", port) else panic("there's no UDP socket")
   log_lines = Exec.stream(child, :error).map(stream => Lines.new(stream))
-  Collector { child, radio, log_lines }
+  Collector { child, radio, output, log_lines }
 }
 
 pub fn Collector.log(edit self) -> edit Lines { @log_lines else panic("its log isn't a pipe") }
@@ -68,6 +91,13 @@ pub fn Collector.signal(self, kind: unix.SignalKind) {
   if Exec.signal(@child, kind, false) is not :done { panic("the collector has gone") }
 }
 
+// Keeps sending the signal for as long as `work` takes.
+pub fn Collector.signal_during<E>(self, kind: unix.SignalKind, work: fn() fails E) {
+  tasks.cancel_when(work, () => {
+    while tasks.sleep(100ms) is :woke { _ = Exec.signal(@child, kind, false) }
+  })
+}
+
 pub fn Collector.expect_exit(self, code: Int) {
   :exited(actual) = Exec.wait(@child) else panic("the collector didn't exit")
   if actual != code { panic("the collector's exit code is wrong") }
@@ -79,14 +109,19 @@ pub fn Collector.stop(self, by: unix.SignalKind = :term, code: Int = 0, grace: D
   if actual != code { panic("the collector's exit code is wrong") }
 }
 
+pub fn Collector.kill(self) {
+  if exec.stop(@child, :kill, 30s) is not :killed(_) { panic("the collector had stopped") }
+}
+
 // It takes the collector's connection when it's first asked for a line.
-pub type Pipeline { listener: net.Conn, connection: (net.Conn, Lines)? = none }
+pub type Pipeline { pub readonly listener: net.Conn, connection: (net.Conn, Lines)? = none }
 
 pub fn Pipeline.listen(port: net.Port) -> Pipeline {
   Pipeline { listener: net.listen("127.0.0.1", port) }
 }
 
-fn Pipeline.accept(self) -> net.Conn {
+// Takes the next connection, for a script that reads or breaks it itself.
+pub fn Pipeline.accept(self) -> net.Conn {
   :ok(connection) = @listener.next_client() else panic("the collector didn't connect")
   connection
 }
@@ -112,3 +147,18 @@ pub fn Pipeline.expect_end(edit self) {
 }
 
 pub fn Pipeline.hang_up(edit self) { @connection = none }
+
+// Returns the whole lines that can be read before the connection ends or is reset, or until `last`.
+pub fn read_lines(connection: net.Conn, last: Str? = none) -> List<Text> {
+  var input = List<u8>()
+  while Net.read(connection, edit input, 65_536) is :ok(_) {
+    if last is some(line) and input.ends_with("{line}\n") { break }
+  }
+
+  whole_lines(input)
+}
+
+pub fn whole_lines(input: [u8]) -> List<Text> {
+  last_ending = input.find_last('\n') else return []
+  input[..last_ending + 1].utf8_lossy().lines().map(line => copy line)
+}

@@ -1,13 +1,10 @@
 // Runs the built collector with --state on a real disk: stopped or killed in mid-stream, and for
 // long enough that its log is replaced many times.
-import exec
 import file_details
 import io
 import net
-import settings
-import streams
-import system
 import tasks
+import ./harness { Collector, Pipeline }
 
 const stations = 20_000
 
@@ -15,88 +12,41 @@ const stations = 20_000
 const reports_per_round = 50
 const round_time = 10ms
 
-type Running { child: exec.Child, log_lines: streams.LineReader, radio: net.Socket }
-
-fn start(port: net.Port, folder: Str, capacity: Int) -> Running {
-  program = Env.get("PROGRAM") else panic("PROGRAM isn't set")
-  address = "127.0.0.1:{port}"  // It's UDP for the stations, and TCP for the pipeline.
-  command = exec.any_program(program, [
-    "--listen",
-    address,
-    "--forward",
-    address,
-    "--state",
-    folder,
-    "--capacity",
-    "{capacity}",
-  ])
-  :started(child) = exec.start(command, exec.Start { output: :pipe, error: :pipe })
-    else panic("the collector didn't start")
-  if Exec.stream(child, :output)?.next() is none { panic("the collector didn't start") }
-  :ok(radio) = Udp.connect("127.0.0.1", port) else panic("there's no UDP socket")
-  Running { child, log_lines: streams.LineReader.new(system.no_limit), radio }
-}
-
-fn Running.skip_to(edit self, prefix: Str) {
-  log = Exec.stream(@child, :error) else panic("it has a pipe for its log")
-  while log.next_line(edit @log_lines) {
-    if @log_lines.line().starts_with(prefix) { return }
-  }
-
-  panic("the log ended without the line")
-}
-
-fn Running.send(self, datagram: Str) {
-  if Udp.write(@radio, datagram) is not :sent { panic("a datagram wasn't sent") }
-}
-
-fn report(station: Int, size: Int) -> Text {
+fn report(station: Int, size: Int = 0) -> Text {
   "OBS S{station.zero_pad(5)} 2020-01-01T00:00:00Z temp=7.5".pad_end(size, '5')
 }
 
-// Sends each report three times. Waiting for each round's last datagram to be logged keeps the
-// socket's buffer from overflowing on a busy machine.
-fn Running.send_reports(edit self, from: Int, to: Int, size: Int = 0) {
+// Sends each report three times.
+fn send_reports(edit collector: Collector, from: Int, to: Int, size: Int = 0) {
   for first in from..to by reports_per_round {
     began = Clock.monotonic()
-    for station in first..first + reports_per_round {
-      for _ in 0..3 { @send(report(station, size)) }
-    }
-
-    @send("static")
-    @skip_to("warn: malformed datagram")
+    round = List.filled_by(3 * reports_per_round, i => report(first + i / 3, size))
+    collector.send_paced(round, per_round: round.size)
     _ = tasks.sleep(began + round_time - Clock.monotonic())
   }
 }
 
-fn Running.stop(take self) {
-  if exec.stop(take @child, :term, 30s) is not :exited(0) { panic("it didn't stop cleanly") }
+fn read_next_connection(pipeline: Pipeline) -> List<Text> {
+  harness.read_lines(pipeline.accept(), last: report(stations - 1))
 }
 
-// Returns the whole lines of the next connection, once it ends or the last station's has arrived.
-fn read_lines(listener: net.Conn, size: Int = 0) -> List<Text> {
-  :ok(pipeline) = listener.next_client() else panic("the collector didn't connect")
-  var input = List<u8>()
-  last = "{report(stations - 1, size)}\n"
-  while not input.ends_with(last) and Net.read(pipeline, edit input, 65_536) is :ok(_) {}
-  input.cut_last('\n').0.utf8_lossy().lines().map(line => copy line)
-}
-
-fn interrupt(take running: Running, is_killed: Bool) {
-  running.send_reports(0, 10_000)
-  for station in 10_000..10_200 { running.send(report(station, 0)) }
-  if is_killed { _ = exec.stop(take running.child, :kill, 30s) } else { running.stop() }
+fn interrupt(take collector: Collector, is_killed: Bool) {
+  send_reports(edit collector, 0, 10_000)
+  for station in 10_000..10_200 { collector.send(report(station)) }
+  if is_killed { collector.kill() } else { collector.stop() }
 }
 
 fn check_interruption(port: net.Port, is_killed: Bool) {
-  listener = net.listen("127.0.0.1", port)
+  options: List<Text> = ["--state", "{port}", "--capacity", "{stations}"]
+  pipeline = Pipeline.listen(port)
   (_, before) = tasks.all(
-    () => interrupt(start(port, "{port}", stations), is_killed),
-    () => read_lines(listener),
+    () => interrupt(Collector.start(port, options), is_killed),
+    () => read_next_connection(pipeline),
   )
 
-  var second = start(port, "{port}", stations)
-  (_, after) = tasks.all(() => second.send_reports(0, stations), () => read_lines(listener))
+  var second = Collector.start(port, options)
+  (_, after) =
+    tasks.all(() => send_reports(edit second, 0, stations), () => read_next_connection(pipeline))
   second.stop()
 
   received = before + after
@@ -114,18 +64,12 @@ fn check_privacy(folder: Path) {
 
 // 40 MB of reports pass through a ring of 1,000, and no more than 500 wait at a time.
 fn check_long_run(port: net.Port) {
-  listener = net.listen("127.0.0.1", port)
   folder: Path = "long"
-  var first = start(port, "long", 1000)
-  var connection: net.Conn? = none, lines = streams.LineReader.new(system.no_limit)
+  options: List<Text> = ["--state", "long", "--capacity", "1000"]
+  var pipeline = Pipeline.listen(port), first = Collector.start(port, options)
   for from in 0..stations by 500 {
-    first.send_reports(from, from + 500, size: 2000)
-    if connection is none and listener.next_client() is :ok(client) { connection = client }
-    pipeline = connection else panic("the collector didn't connect")
-    for station in from..from + 500 {
-      if not pipeline.next_line(edit lines) { panic("the collector hung up") }
-      if lines.line() != report(station, 2000).bytes { panic("the wrong line was forwarded") }
-    }
+    send_reports(edit first, from, from + 500, size: 2000)
+    for station in from..from + 500 { pipeline.expect_line(report(station, 2000)) }
 
     // This is README.md's bound.
     if io.list(folder).sum(entry => entry.stat.size) > 4 * (1000 * 100 + 500 * 2010) + 10_000_000 {
@@ -133,23 +77,23 @@ fn check_long_run(port: net.Port) {
     }
   }
 
-  connection = none
+  pipeline.hang_up()
   first.stop()
   check_privacy(folder)
 
   // A careless copy would leave them so.
   for name in io.list_names(folder) { file_details.chmod("{folder}/{name}", 0o644) }
-  var second = start(port, "long", 1000)
-  second.skip_to("warn: the saved state was open to other users")
-  second.skip_to("info: restored ring=1000 backlog=0")
+  var second = Collector.start(port, options)
+  _ = second.log().skip_to("warn: the saved state was open to other users")
+  _ = second.log().skip_to("info: restored ring=1000 backlog=0")
   check_privacy(folder)
-  second.send_reports(stations - 1000, stations, size: 2000)
-  if Exec.signal(second.child, :int, false) is not :done { panic("the collector has gone") }
-  second.skip_to("info: totals forwarded=0 corrections=0 duplicates=3000 ")
+  send_reports(edit second, stations - 1000, stations, size: 2000)
+  second.signal(:int)
+  _ = second.log().skip_to("info: totals forwarded=0 corrections=0 duplicates=3000 ")
 }
 
 fn main() {
-  port = settings.port("PORT") else panic("PORT isn't set")
+  port = harness.first_port()
   check_interruption(port, is_killed: true)
   check_interruption(port + 1, is_killed: false)
   check_long_run(port + 2)
