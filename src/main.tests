@@ -81,8 +81,7 @@ test "a late correction is forwarded once, and a straggling original doesn't und
     expect since.was_logged("forwarding a correction")
     expect since.was_logged("absorbed an original that has been corrected")
 
-    send_sigterm()
-    expect since.was_logged("totals forwarded=2 corrections=1 duplicates=1 superseded=1")
+    expect final_totals() == totals(forwarded: 2, corrections: 1, duplicates: 1, superseded: 1)
   })
 }
 
@@ -123,10 +122,7 @@ test "malformed datagrams are counted and logged, and not forwarded" {
     expect since.was_logged("bytes=60000 count=2")
     expect forwarded() == [heathrow]
 
-    send_sigterm()
-    expect since.was_logged(
-      "totals forwarded=1 corrections=0 duplicates=0 superseded=0 malformed=2"
-    )
+    expect final_totals() == totals(forwarded: 1, malformed: 2)
     expect since.exit_codes() == [0]
   })
 }
@@ -166,6 +162,20 @@ fn final_totals() -> Text {
   last_line.strip_prefix("info: totals ") else panic("the log didn't end with the totals")
 }
 
+// The totals as the log spells them. Those that aren't given are 0.
+fn totals(
+  forwarded: Int = 0,
+  corrections: Int = 0,
+  duplicates: Int = 0,
+  superseded: Int = 0,
+  malformed: Int = 0,
+  dropped: Int = 0,
+  stale: Int = 0,
+) -> Text {
+  "forwarded={forwarded} corrections={corrections} duplicates={duplicates} "
+    + "superseded={superseded} malformed={malformed} dropped={dropped} stale={stale}"
+}
+
 fn overfill_and_correct() {
   send_in_turn([original("A"), original("B"), original("C"), original("D")])
   send_in_turn([correction("A"), correction("A"), correction("A")])
@@ -176,8 +186,7 @@ test "a correction gets past a backlog that's full of originals" {
     overfill_and_correct()
     start_pipeline()
     expect forwarded() == [original("A"), original("B"), original("C"), correction("A")]
-    expect final_totals()
-      == "forwarded=4 corrections=1 duplicates=2 superseded=0 malformed=0 dropped=1 stale=0"
+    expect final_totals() == totals(forwarded: 4, corrections: 1, duplicates: 2, dropped: 1)
   })
 }
 
@@ -197,8 +206,7 @@ test "a correction that finds twice the backlog waiting is dropped, and leaves t
     expect since.was_logged("absorbed a duplicate")
     send_in_turn([correction("C")])
     expect forwarded() == [correction("C")]
-    expect final_totals()
-      == "forwarded=6 corrections=3 duplicates=1 superseded=0 malformed=0 dropped=1 stale=0"
+    expect final_totals() == totals(forwarded: 6, corrections: 3, duplicates: 1, dropped: 1)
   })
 }
 
@@ -209,8 +217,7 @@ test "a correction gets past a full backlog even if the ring doesn't hold its or
     send_in_turn([original("D"), original("E")])
     start_pipeline()
     expect forwarded() == taken
-    expect final_totals()
-      == "forwarded=4 corrections=1 duplicates=0 superseded=1 malformed=0 dropped=1 stale=0"
+    expect final_totals() == totals(forwarded: 4, corrections: 1, superseded: 1, dropped: 1)
   })
 }
 
@@ -219,8 +226,7 @@ test "waiting corrections count toward the limit for originals" {
     send_in_turn([original("A"), correction("A"), correction("B"), original("C")])
     start_pipeline()
     expect forwarded() == [original("A"), correction("A"), correction("B")]
-    expect final_totals()
-      == "forwarded=3 corrections=2 duplicates=0 superseded=0 malformed=0 dropped=1 stale=0"
+    expect final_totals() == totals(forwarded: 3, corrections: 2, dropped: 1)
   })
 }
 
@@ -228,8 +234,7 @@ test "a correction that got past a full backlog counts as unsent at shutdown" {
   with_collector(["--backlog", "2"], () => {
     overfill_and_correct()
     since = checkpoint()
-    expect final_totals()
-      == "forwarded=4 corrections=1 duplicates=2 superseded=0 malformed=0 dropped=1 stale=0"
+    expect final_totals() == totals(forwarded: 4, corrections: 1, duplicates: 2, dropped: 1)
     expect since.log_lines().has("error: reports were left unsent count=4")
     expect since.exit_codes() == [1]
   })
@@ -284,9 +289,9 @@ test "in any outage, originals have the backlog's room and corrections twice tha
         >= min(outage.count(arrival => arrival is not :new_original), limit)
     }
 
-    totals = final_totals()
-    expect totals.starts_with("forwarded={taken_count} ")
-    expect totals.ends_with(" dropped={sent_count - taken_count} stale=0")
+    logged = final_totals()
+    expect logged.starts_with("forwarded={taken_count} ")
+    expect logged.ends_with(" dropped={sent_count - taken_count} stale=0")
   })
 }
 
@@ -436,10 +441,7 @@ test "a failed socket is logged, the totals are given, and the exit code is 1" {
     expect forwarded() == [original("A")]
     scenarios.close("pipeline")
     wait(1s)
-    expect since.log_lines() == [
-      "error: the socket failed",
-      "info: totals forwarded=1 corrections=0 duplicates=0 superseded=0 malformed=0 dropped=0 stale=0",
-    ]
+    expect since.log_lines() == ["error: the socket failed", "info: totals {totals(forwarded: 1)}"]
     expect since.exit_codes() == [1]
   })
 }
@@ -481,16 +483,13 @@ fn send_fifty_around_sighup() -> List<Text> {
   reports
 }
 
-const fifty_twice =
-  "forwarded=50 corrections=0 duplicates=50 superseded=0 malformed=0 dropped=0 stale=0"
-
 test "SIGHUP is logged, and loses neither the backlog nor the ring" {
   with_collector(() => {
     since = checkpoint()
     reports = send_fifty_around_sighup()
     start_pipeline()
     expect forwarded() == reports
-    expect final_totals() == fifty_twice and since.exit_codes() == [0]
+    expect final_totals() == totals(forwarded: 50, duplicates: 50) and since.exit_codes() == [0]
   })
 }
 
@@ -498,12 +497,12 @@ test "SIGHUP doesn't cut a shutdown short" {
   with_collector(() => {
     _ = send_fifty_around_sighup()
     since = checkpoint()
-    (totals, _) = tasks.all(final_totals, () => {
+    (logged, _) = tasks.all(final_totals, () => {
       wait(1s)
       send_sighup()
     })
 
-    expect totals == fifty_twice and since.was_logged("ignored SIGHUP")
+    expect logged == totals(forwarded: 50, duplicates: 50) and since.was_logged("ignored SIGHUP")
     expect since.was_logged("left unsent count=50") and since.exit_codes() == [1]
     expect checkpoint().at - since.at >= 4000
   })
@@ -630,8 +629,7 @@ test "after a restart with --state, copies are still absorbed" {
     send_in_turn(lines)
     send_in_turn([correction("B")])
     expect forwarded() == [correction("B")]
-    expect final_totals()
-      == "forwarded=1 corrections=1 duplicates=2 superseded=1 malformed=0 dropped=0 stale=0"
+    expect final_totals() == totals(forwarded: 1, corrections: 1, duplicates: 2, superseded: 1)
   })
 }
 
@@ -653,8 +651,7 @@ test "kept reports go ahead of new ones, and all but the first count toward the 
     send_in_turn([original("D"), correction("B"), correction("C")])
     start_pipeline()
     expect forwarded() == kept + [correction("B")]
-    expect final_totals()
-      == "forwarded=1 corrections=1 duplicates=0 superseded=0 malformed=0 dropped=2 stale=0"
+    expect final_totals() == totals(forwarded: 1, corrections: 1, dropped: 2)
     expect restart() == ["info: restored ring=3 backlog=0"]
   })
 }
@@ -671,8 +668,7 @@ test "a backlog that's too small is refused, and a ring that's too small is evic
     start_pipeline()
     expect forwarded() == kept
     send_in_turn([original("C")])
-    expect final_totals()
-      == "forwarded=0 corrections=0 duplicates=1 superseded=0 malformed=0 dropped=0 stale=0"
+    expect final_totals() == totals(duplicates: 1)
   })
 }
 
@@ -690,8 +686,7 @@ test "a smaller ring keeps the latest observations" {
     start_pipeline()
     send_in_turn([a, c, b])
     expect forwarded() == [b]
-    expect final_totals()
-      == "forwarded=1 corrections=0 duplicates=2 superseded=0 malformed=0 dropped=0 stale=0"
+    expect final_totals() == totals(forwarded: 1, duplicates: 2)
   })
 }
 
@@ -712,8 +707,7 @@ test "a crash keeps the reports that have waited for a second" {
     expect forwarded() == lines
     send_in_turn(lines)
     expect forwarded() == []
-    expect final_totals()
-      == "forwarded=0 corrections=0 duplicates=2 superseded=1 malformed=0 dropped=0 stale=0"
+    expect final_totals() == totals(duplicates: 2, superseded: 1)
     expect restart() == ["info: restored ring=2 backlog=0"]
   })
 }
@@ -753,8 +747,7 @@ test "a failure to save stops the collector, and counts as a crash" {
     scenarios.close("pipeline")
     wait(1s)
     expect since.was_logged("error: the state could not be saved")
-    expect since.log_lines().last()
-      == "info: totals forwarded=2 corrections=0 duplicates=0 superseded=0 malformed=0 dropped=0 stale=0"
+    expect since.log_lines().last() == "info: totals {totals(forwarded: 2)}"
     expect since.exit_codes() == [1] and not since.was_logged("kept")
 
     scenarios.set_disk_fault(:ok)
@@ -852,8 +845,7 @@ test "a folder that's restored with looser modes has the collector's files made 
     expect mode_of("state/notes.txt") == 0o644 and mode_of("state") == 0o755
 
     send_in_turn([original("A")])
-    expect final_totals()
-      == "forwarded=0 corrections=0 duplicates=1 superseded=0 malformed=0 dropped=0 stale=0"
+    expect final_totals() == totals(duplicates: 1)
     expect restart() == ["info: restored ring=1 backlog=0"]
   })
 }
@@ -1179,12 +1171,10 @@ test "each copy of a stale observation is turned away, but only with --max-age" 
 
     if has_limit {
       expect forwarded() == [a, fixed] and warnings == 3
-      expect final_totals()
-        == "forwarded=2 corrections=1 duplicates=0 superseded=0 malformed=0 dropped=0 stale=3"
+      expect final_totals() == totals(forwarded: 2, corrections: 1, stale: 3)
     } else {
       expect forwarded() == [a, b, fixed] and warnings == 0
-      expect final_totals()
-        == "forwarded=3 corrections=1 duplicates=2 superseded=0 malformed=0 dropped=0 stale=0"
+      expect final_totals() == totals(forwarded: 3, corrections: 1, duplicates: 2)
     }
   })
 }
@@ -1195,8 +1185,7 @@ test "a stale observation evicts nothing" {
     (a, b) = (original_at("A", ago(10m)), original_at("B", ago(20m)))
     send_in_turn([a, b, original_at("C", ago(2h)), b])
     expect forwarded() == [a, b]
-    expect final_totals()
-      == "forwarded=2 corrections=0 duplicates=1 superseded=0 malformed=0 dropped=0 stale=1"
+    expect final_totals() == totals(forwarded: 2, duplicates: 1, stale: 1)
   })
 }
 
@@ -1206,8 +1195,7 @@ test "a stale observation doesn't count as dropped when the backlog is full" {
     send_in_turn(lines + [original_at("D", ago(2h))])
     start_pipeline()
     expect forwarded() == lines[..2]
-    expect final_totals()
-      == "forwarded=2 corrections=0 duplicates=0 superseded=0 malformed=0 dropped=1 stale=1"
+    expect final_totals() == totals(forwarded: 2, dropped: 1, stale: 1)
   })
 }
 
@@ -1221,7 +1209,7 @@ test "reports that grow old stay in the ring and the backlog" {
     start_pipeline()
     expect forwarded() == taken
     expect final_totals()
-      == "forwarded=2 corrections=1 duplicates=1 superseded=1 malformed=0 dropped=0 stale=1"
+      == totals(forwarded: 2, corrections: 1, duplicates: 1, superseded: 1, stale: 1)
   })
 }
 
@@ -1236,8 +1224,7 @@ test "an old correction is forwarded, whether its original is held, evicted or w
     fixes = ["held", "evicted", "late"].map(station => correction_at(station, at))
     for fix in fixes { send_in_turn([fix, fix]) }
     expect forwarded() == taken + fixes
-    expect final_totals()
-      == "forwarded=5 corrections=3 duplicates=3 superseded=0 malformed=0 dropped=0 stale=1"
+    expect final_totals() == totals(forwarded: 5, corrections: 3, duplicates: 3, stale: 1)
   })
 }
 
@@ -1251,8 +1238,7 @@ test "--max-age isn't saved, and doesn't apply to what's restored" {
     start_pipeline()
     expect forwarded() == [a]
     send_in_turn([a, b])
-    expect final_totals()
-      == "forwarded=0 corrections=0 duplicates=1 superseded=0 malformed=0 dropped=0 stale=1"
+    expect final_totals() == totals(duplicates: 1, stale: 1)
     expect forwarded() == []
     scenarios.close("pipeline")
 
@@ -1270,7 +1256,6 @@ test "the largest --max-age is a year" {
     lines = [original_at("A", ago(24h * 364)), original_at("B", ago(24h * 366))]
     send_in_turn(lines)
     expect forwarded() == lines[..1]
-    expect final_totals()
-      == "forwarded=1 corrections=0 duplicates=0 superseded=0 malformed=0 dropped=0 stale=1"
+    expect final_totals() == totals(forwarded: 1, stale: 1)
   })
 }
