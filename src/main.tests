@@ -15,10 +15,19 @@ const corrected = "COR EGLL 2027-03-01T08:50:00Z temp=5.7"
 fn original(station: Str) -> Text { "OBS {station} 2027-01-06T07:50:00Z temp=75" }
 fn correction(station: Str) -> Text { "COR {station} 2027-01-06T07:50:00Z temp=7.5" }
 
+fn arguments(options: [Str]) -> List<Str> {
+  addresses: List<Str> = ["--listen", "127.0.0.1:8090", "--forward", "127.0.0.1:9000"]
+  addresses + options
+}
+
 // The pipeline is down until the scene calls `start_pipeline`.
 fn with_collector(options: [Str] = [], scene: fn()) {
-  addresses: List<Str> = ["--listen", "127.0.0.1:8090", "--forward", "127.0.0.1:9000"]
-  scenarios.run(main, settings: addresses + options, scene)
+  scenarios.run(main, settings: arguments(options), scene)
+}
+
+// Stops the collector if it's running, and starts it with just these options.
+fn start_collector(options: [Str] = []) {
+  scenarios.start(arguments(options).map(word => copy word))
 }
 
 fn start_pipeline() { listen_at("pipeline", 9000) }
@@ -311,7 +320,7 @@ test "after a restart, a copy is forwarded again" {
     expect forwarded() == [heathrow]
     send_sigterm()
     scenarios.close("pipeline")
-    scenarios.start([])
+    start_collector()
     start_pipeline()
     send("a", heathrow)
     expect forwarded() == [heathrow]
@@ -597,18 +606,11 @@ fn with_state(options: [Str] = [], scene: fn()) {
   with_collector(["--state", "state"] + options, scene)
 }
 
-// Starts the collector again, and returns what it logged at first.
-fn restart(options: [Text] = [], folder: Str = "state") -> List<Text> {
-  usual: List<Text> = [
-    "--listen",
-    "127.0.0.1:8090",
-    "--forward",
-    "127.0.0.1:9000",
-    "--state",
-    folder,
-  ]
+// Starts the collector on the folder with just these other options, whatever it had before.
+// Returns what it logged at first, apart from an unreachable pipeline.
+fn restart(options: [Str] = [], folder: Str = "state") -> List<Text> {
   since = checkpoint()
-  scenarios.start(if options.is_empty() { [] } else { usual + options })
+  start_collector(["--state", folder] + options)
   wait(100ms)
   since.log_lines().filter(line => not line.contains("unreachable"))
 }
@@ -647,12 +649,12 @@ fn keep_four() -> List<Text> {
 test "kept reports go ahead of new ones, and all but the first count toward the limits" {
   with_state(["--backlog", "2"], () => {
     kept = keep_four()
-    expect restart() == ["info: restored ring=3 backlog=4"]
+    expect restart(["--backlog", "2"]) == ["info: restored ring=3 backlog=4"]
     send_in_turn([original("D"), correction("B"), correction("C")])
     start_pipeline()
     expect forwarded() == kept + [correction("B")]
     expect final_totals() == totals(forwarded: 1, corrections: 1, dropped: 2)
-    expect restart() == ["info: restored ring=3 backlog=0"]
+    expect restart(["--backlog", "2"]) == ["info: restored ring=3 backlog=0"]
   })
 }
 
@@ -813,7 +815,8 @@ test "a folder whose log has been emptied or removed isn't taken for a new one" 
     }
 
     since = checkpoint()
-    expect restart() is [line] and line.starts_with("error: the state folder is damaged")
+    expect restart(["--backlog", "2"]) is [line]
+      and line.starts_with("error: the state folder is damaged")
     expect since.exit_codes() == [1]
   })
 }
@@ -900,7 +903,7 @@ test "a new folder on a disk that ignores modes is refused" {
     send_sigterm()
     scenarios.main_host().edit_disk(disk => { disk.fixed_mode = 0o755 })
     since = checkpoint()
-    expect restart(["--capacity", "1"], folder: "new").has(exposed)
+    expect restart(folder: "new").has(exposed)
     expect since.was_logged("error: the state folder can't be written")
     expect since.exit_codes() == [1] and not since.was_logged("restored")
   })
@@ -912,7 +915,7 @@ test "another's file that has the log's name keeps its mode" {
     scenarios.write_file("other/state.0", "someone's notes on the state of things\n".repeat(10))
     set_mode("other/state.0", 0o644)
     since = checkpoint()
-    expect restart(["--capacity", "1"], folder: "other") is [line]
+    expect restart(folder: "other") is [line]
       and line.starts_with("error: the state folder is damaged")
     expect since.exit_codes() == [1] and mode_of("other/state.0") == 0o644
   })
@@ -930,7 +933,9 @@ fn play(
   limit: SmallBacklog,
   has_restarts: Bool,
 ) -> (List<Text>, List<Text>) {
-  _ = restart(["--backlog", "{limit}", "--capacity", "3"], folder)
+  backlog = "{limit}"
+  options: List<Str> = ["--backlog", backlog, "--capacity", "3"]
+  _ = restart(options, folder)
   since = checkpoint()
   for happening in story {
     match happening {
@@ -938,7 +943,7 @@ fn play(
         kind = if is_correction { "COR" } else { "OBS" }
         send("a", "{kind} S{site} 2027-01-06T07:5{if is_later { 1 } else { 0 }}:00Z temp=75")
       }
-      :stop_and_start => if has_restarts { _ = restart() }
+      :stop_and_start => if has_restarts { _ = restart(options, folder) }
     }
   }
 
@@ -994,16 +999,13 @@ fn broadcast(datagrams: [Text]) {
 
 test "whatever fails, the pipeline gets nothing twice, and no original after its correction"
     with Received = Lines {} {
-  settings: List<Str> = [
-    "--listen", "127.0.0.1:8090", "--forward", "127.0.0.1:9000", "--state", "state",
-  ]
-  scenarios.run(main, settings: settings, beside: steady_pipeline, () => {
+  scenarios.run(main, settings: arguments(["--state", "state"]), beside: steady_pipeline, () => {
     lines = [original("A"), correction("A"), correction("B"), original("B"), original("C")]
 
     // A silent pipeline can't be told from a slow one, which gets as long as it needs.
     simulate(except: [:silence], () => {
       broadcast(lines[..3])
-      scenarios.start([])
+      start_collector(["--state", "state"])
       broadcast(lines)
     })
 
@@ -1034,9 +1036,9 @@ test "whatever fails while the pipeline is down, even during a start, no saved r
     broadcast(saved)
     simulate(() => {
       scenarios.kill()
-      scenarios.start([])
+      start_collector(["--state", "state"])
       broadcast(later)
-      scenarios.start([])
+      start_collector(["--state", "state"])
     })
 
     // The later ones were either kept or forgotten altogether. A lost datagram changes their order.
@@ -1242,8 +1244,7 @@ test "--max-age isn't saved, and doesn't apply to what's restored" {
     expect forwarded() == []
     scenarios.close("pipeline")
 
-    // With no options at all, `restart` would use the last ones again.
-    expect restart(["--capacity", "100000"]) == ["info: restored ring=1 backlog=0"]
+    expect restart() == ["info: restored ring=1 backlog=0"]
     start_pipeline()
     send_in_turn([b])
     expect forwarded() == [b]
