@@ -1,56 +1,24 @@
-// These tests run the real main on a simulated network and clock. Its date is 2027-03-01, just
-// after 09:00 UTC.
 import file_details
 import sockets { Datagrams }
 import test_peers
 import time
-import server/scenarios { checkpoint, listen_at, send_sigterm, udp_connect_to, wait, write_bytes }
+import server/scenarios { checkpoint, send_sigterm, wait, write_bytes }
+import ./scenes/steps {
+  arguments, close_pipeline, corrected, correction, final_totals, forwarded, gatwick, heathrow,
+  original, restart, send_100ms_apart, send_and_break_socket, send_at_one_instant, send_from,
+  start_collector, start_pipeline, totals, try_send_and_wait_1s, with_collector, with_state,
+}
 
 with scenarios
-
-const heathrow = "OBS EGLL 2027-03-01T08:50:00Z temp=7.5"
-const gatwick = "OBS EGKK 2027-03-01T08:50:00Z temp=7.5"
-const corrected = "COR EGLL 2027-03-01T08:50:00Z temp=5.7"
-
-fn original(station: Str) -> Text { "OBS {station} 2027-01-06T07:50:00Z temp=75" }
-fn correction(station: Str) -> Text { "COR {station} 2027-01-06T07:50:00Z temp=7.5" }
-
-fn arguments(options: [Str]) -> List<Str> {
-  addresses: List<Str> = ["--listen", "127.0.0.1:8090", "--forward", "127.0.0.1:9000"]
-  addresses + options
-}
-
-// The pipeline is down until the scene calls `start_pipeline`.
-fn with_collector(options: [Str] = [], scene: fn()) {
-  scenarios.run(main, settings: arguments(options), scene)
-}
-
-// Stops the collector if it's running, and starts it with just these options.
-fn start_collector(options: [Str] = []) {
-  scenarios.start(arguments(options).map(word => copy word))
-}
-
-fn start_pipeline() { listen_at("pipeline", 9000) }
-
-// Returns the lines that have reached the pipeline since the last call.
-fn forwarded() -> List<Text> {
-  write_bytes("pipeline", "", 3s).bytes().utf8_lossy().lines().map(line => copy line)
-}
-
-// Sends one datagram from the named station, which never gets a reply.
-fn send(station: Str, datagram: [u8]) {
-  udp_connect_to(station, 8090)
-  expect write_bytes(station, datagram, 10ms).end is :gave_up
-}
 
 test "a report that's sent several times is forwarded once, from whichever address" {
   with_collector(() => {
     start_pipeline()
     since = checkpoint()
-    send("a", heathrow)
-    send("a", heathrow)
-    send("b", gatwick)
-    send("relay", "{heathrow}\n")
+    send_from("a", heathrow)
+    send_from("a", heathrow)
+    send_from("b", gatwick)
+    send_from("relay", "{heathrow}\n")
     expect forwarded() == [heathrow, gatwick]
     expect since.log_lines().count(line => line.contains("absorbed a duplicate")) == 2
     expect since.was_logged("report=\"{heathrow}\"")
@@ -62,7 +30,7 @@ test "stations that resend at the same time each have their report forwarded onc
     start_pipeline()
     _ = simulate(only: [], () => tasks.map_index(4, i => {
       for _ in 0..2 {
-        send("radio-{i}", if i % 2 == 0 { heathrow } else { gatwick })
+        send_from("radio-{i}", if i % 2 == 0 { heathrow } else { gatwick })
       }
     }))
 
@@ -74,7 +42,7 @@ test "a full ring forgets the oldest observation" {
   with_collector(["--capacity", "2"], () => {
     start_pipeline()
     oldest = "OBS EGLL 2027-03-01T07:50:00Z temp=6"
-    for line in [heathrow, oldest, gatwick, heathrow, gatwick, oldest] { send("a", line) }
+    for line in [heathrow, oldest, gatwick, heathrow, gatwick, oldest] { send_from("a", line) }
     expect forwarded() == [heathrow, oldest, gatwick, oldest]
   })
 }
@@ -82,10 +50,10 @@ test "a full ring forgets the oldest observation" {
 test "a late correction is forwarded once, and a straggling original doesn't undo it" {
   with_collector(() => {
     start_pipeline()
-    send("a", heathrow)
+    send_from("a", heathrow)
     wait(5m)
     since = checkpoint()
-    for line in [corrected, heathrow, corrected] { send("a", line) }
+    for line in [corrected, heathrow, corrected] { send_from("a", line) }
     expect forwarded() == [heathrow, corrected]
     expect since.was_logged("forwarding a correction")
     expect since.was_logged("absorbed an original that has been corrected")
@@ -97,7 +65,7 @@ test "a late correction is forwarded once, and a straggling original doesn't und
 test "a correction that overtakes its original is forwarded in its place" {
   with_collector(() => {
     start_pipeline()
-    for line in [corrected, heathrow] { send("a", line) }
+    for line in [corrected, heathrow] { send_from("a", line) }
     expect forwarded() == [corrected]
   })
 }
@@ -106,7 +74,7 @@ test "a station can correct a correction, and then correct it back" {
   with_collector(() => {
     start_pipeline()
     lines = [heathrow, corrected, "COR EGLL 2027-03-01T08:50:00Z temp=5.8", corrected]
-    for line in lines { send("a", line) }
+    for line in lines { send_from("a", line) }
     expect forwarded().join("\n") == lines.join("\n")
   })
 }
@@ -114,8 +82,11 @@ test "a station can correct a correction, and then correct it back" {
 test "a station whose clock is years ahead can't crowd the others out of the ring" {
   with_collector(["--capacity", "2"], () => {
     start_pipeline()
-    for year in 2072..2075 { send("broken", "OBS EGSS {year}-03-01T08:50:00Z temp=6") }
-    for line in [heathrow, gatwick, heathrow, gatwick] { send("a", line) }
+    for year in 2072..2075 {
+      send_from("broken", "OBS EGSS {year}-03-01T08:50:00Z temp=6")
+    }
+
+    for line in [heathrow, gatwick, heathrow, gatwick] { send_from("a", line) }
     expect forwarded() == [heathrow, gatwick]
   })
 }
@@ -124,9 +95,9 @@ test "malformed datagrams are counted and logged, and not forwarded" {
   with_collector(() => {
     start_pipeline()
     since = checkpoint()
-    send("a", "hello\nthere")
-    send("a", heathrow)
-    send("a", heathrow.pad_end(60_000, 'x'))
+    send_from("a", "hello\nthere")
+    send_from("a", heathrow)
+    send_from("a", heathrow.pad_end(60_000, 'x'))
     expect since.was_logged(`reason="not_text" begins="hello\x0athere" bytes=11 count=1`)
     expect since.was_logged("bytes=60000 count=2")
     expect forwarded() == [heathrow]
@@ -139,10 +110,10 @@ test "malformed datagrams are counted and logged, and not forwarded" {
 test "reports wait for the pipeline, as far as the backlog has room" {
   with_collector(["--backlog", "1"], () => {
     since = checkpoint()
-    send("a", heathrow)  // This one is being sent, so it has left the backlog.
-    send("b", "{gatwick}\r\n")
+    send_from("a", heathrow)  // This one is being sent, so it has left the backlog.
+    send_from("b", "{gatwick}\r\n")
     stansted = "OBS EGSS 2027-03-01T08:50:00Z temp=6"
-    send("c", stansted)
+    send_from("c", stansted)
     expect since.was_logged("the pipeline is unreachable")
     expect since.was_logged("the backlog is full")
 
@@ -150,44 +121,14 @@ test "reports wait for the pipeline, as far as the backlog has room" {
     expect forwarded() == [heathrow, gatwick]
 
     // The dropped report wasn't remembered, so its next copy gets through.
-    send("c", stansted)
+    send_from("c", stansted)
     expect forwarded() == [stansted]
   })
 }
 
-// Sends the datagrams a tenth of a second apart.
-fn send_in_turn(datagrams: [Text]) {
-  for datagram in datagrams {
-    send("a", datagram)
-    wait(90ms)
-  }
-}
-
-// Stops the collector, and returns the totals that its log ends with.
-fn final_totals() -> Text {
-  since = checkpoint()
-  send_sigterm()
-  last_line = since.log_lines().last() else panic("the collector logged nothing")
-  last_line.strip_prefix("info: totals ") else panic("the log didn't end with the totals")
-}
-
-// The totals as the log spells them. Those that aren't given are 0.
-fn totals(
-  forwarded: Int = 0,
-  corrections: Int = 0,
-  duplicates: Int = 0,
-  superseded: Int = 0,
-  malformed: Int = 0,
-  dropped: Int = 0,
-  stale: Int = 0,
-) -> Text {
-  "forwarded={forwarded} corrections={corrections} duplicates={duplicates} "
-    + "superseded={superseded} malformed={malformed} dropped={dropped} stale={stale}"
-}
-
 fn overfill_and_correct() {
-  send_in_turn([original("A"), original("B"), original("C"), original("D")])
-  send_in_turn([correction("A"), correction("A"), correction("A")])
+  send_100ms_apart([original("A"), original("B"), original("C"), original("D")])
+  send_100ms_apart([correction("A"), correction("A"), correction("A")])
 }
 
 test "a correction gets past a backlog that's full of originals" {
@@ -202,18 +143,18 @@ test "a correction gets past a backlog that's full of originals" {
 test "a correction that finds twice the backlog waiting is dropped, and leaves the ring alone" {
   with_collector(["--backlog", "2"], () => {
     taken = [original("A"), original("B"), original("C"), correction("A"), correction("B")]
-    send_in_turn(taken)
+    send_100ms_apart(taken)
     since = checkpoint()
-    send_in_turn([correction("C")])
+    send_100ms_apart([correction("C")])
     expect since.log_lines() is [line]
       and line.starts_with("error: dropped a report, as the backlog is full")
       and line.ends_with("report=\"{correction("C")}\"")
 
     start_pipeline()
     expect forwarded() == taken
-    send_in_turn([original("C")])
+    send_100ms_apart([original("C")])
     expect since.was_logged("absorbed a duplicate")
-    send_in_turn([correction("C")])
+    send_100ms_apart([correction("C")])
     expect forwarded() == [correction("C")]
     expect final_totals() == totals(forwarded: 6, corrections: 3, duplicates: 1, dropped: 1)
   })
@@ -222,8 +163,8 @@ test "a correction that finds twice the backlog waiting is dropped, and leaves t
 test "a correction gets past a full backlog even if the ring doesn't hold its original" {
   with_collector(["--backlog", "2"], () => {
     taken = [original("A"), original("B"), original("C"), correction("D")]
-    send_in_turn(taken)
-    send_in_turn([original("D"), original("E")])
+    send_100ms_apart(taken)
+    send_100ms_apart([original("D"), original("E")])
     start_pipeline()
     expect forwarded() == taken
     expect final_totals() == totals(forwarded: 4, corrections: 1, superseded: 1, dropped: 1)
@@ -232,7 +173,7 @@ test "a correction gets past a full backlog even if the ring doesn't hold its or
 
 test "waiting corrections count toward the limit for originals" {
   with_collector(["--backlog", "2"], () => {
-    send_in_turn([original("A"), correction("A"), correction("B"), original("C")])
+    send_100ms_apart([original("A"), correction("A"), correction("B"), original("C")])
     start_pipeline()
     expect forwarded() == [original("A"), correction("A"), correction("B")]
     expect final_totals() == totals(forwarded: 3, corrections: 2, dropped: 1)
@@ -252,7 +193,7 @@ test "a correction that got past a full backlog counts as unsent at shutdown" {
 test "the largest backlog is allowed, and takes both kinds of report" {
   with_collector(["--backlog", "1000000000"], () => {
     lines = [original("A"), original("B"), correction("A")]
-    send_in_turn(lines)
+    send_100ms_apart(lines)
     start_pipeline()
     expect forwarded() == lines
   })
@@ -281,7 +222,7 @@ test "in any outage, originals have the backlog's room and corrections twice tha
       var taken = List<Text>()
       for arrival in outage {
         line = arrival.line(sent_count)
-        send("a", line)
+        send_from("a", line)
         sent_count += 1
         waiting = max(taken.size - 1, 0)  // The first is being sent.
         if waiting < (if arrival is :new_original { limit } else { 2 * limit }) { taken.push(line) }
@@ -289,7 +230,7 @@ test "in any outage, originals have the backlog's room and corrections twice tha
 
       start_pipeline()
       received = forwarded()
-      scenarios.close("pipeline")
+      close_pipeline()
       expect received == taken
       taken_count += taken.size
 
@@ -306,7 +247,7 @@ test "in any outage, originals have the backlog's room and corrections twice tha
 
 test "a pipeline that has been down for long is tried again within 2 seconds" {
   with_collector(() => {
-    send("a", heathrow)
+    send_from("a", heathrow)
     wait(each(1m, 61s, 10m) + 250ms * each(0..8), jumps: 10_000)
     start_pipeline()
     expect write_bytes("pipeline", "", 2100ms).bytes() == "{heathrow}\n".bytes
@@ -316,13 +257,13 @@ test "a pipeline that has been down for long is tried again within 2 seconds" {
 test "after a restart, a copy is forwarded again" {
   with_collector(() => {
     start_pipeline()
-    send("a", heathrow)
+    send_from("a", heathrow)
     expect forwarded() == [heathrow]
     send_sigterm()
-    scenarios.close("pipeline")
+    close_pipeline()
     start_collector()
     start_pipeline()
-    send("a", heathrow)
+    send_from("a", heathrow)
     expect forwarded() == [heathrow]
   })
 }
@@ -347,8 +288,8 @@ test "a bad option exits with 2" {
 test "a shutdown delivers the backlog" {
   with_collector(() => {
     since = checkpoint()
-    send("a", heathrow)
-    send("b", gatwick)
+    send_from("a", heathrow)
+    send_from("b", gatwick)
     (_, lines) = tasks.all(
       () => send_sigterm(),
       () => {
@@ -365,7 +306,7 @@ test "a shutdown delivers the backlog" {
 test "a shutdown waits up to 4 seconds for the pipeline to close" {
   with_collector(() => {
     start_pipeline()
-    send("a", heathrow)
+    send_from("a", heathrow)
     expect forwarded() == [heathrow]
     since = checkpoint()
     delay = each(2s, 10s)
@@ -376,7 +317,7 @@ test "a shutdown waits up to 4 seconds for the pipeline to close" {
       },
       () => {
         wait(delay)
-        scenarios.close("pipeline")
+        close_pipeline()
       },
     )
     expect 0 <= took_ms - min(delay, 4s).ms() < 500
@@ -387,8 +328,8 @@ test "a shutdown waits up to 4 seconds for the pipeline to close" {
 
 test "a shutdown that can't deliver the backlog says so, and fails" {
   with_collector(() => {
-    send("a", heathrow)
-    send("b", gatwick)
+    send_from("a", heathrow)
+    send_from("b", gatwick)
     since = checkpoint()
     send_sigterm()
     expect since.was_logged("reports were left unsent count=2")
@@ -397,14 +338,8 @@ test "a shutdown that can't deliver the backlog says so, and fails" {
   })
 }
 
-// Sends the datagrams at one instant, so that the collector has no time in between.
-fn send_at_once(datagrams: [Text]) {
-  :ok(radio) = Udp.connect("127.0.0.1", 8090) else panic("there's no UDP socket")
-  for datagram in datagrams { expect Udp.write(radio, datagram) is :sent }
-}
-
 fn send_and_stop(datagrams: [Text]) {
-  send_at_once(datagrams)
+  send_at_one_instant(datagrams)
   send_sigterm()
 }
 
@@ -436,19 +371,13 @@ test "every datagram that arrives before SIGTERM is counted, and forwarded if it
   })
 }
 
-// The collector is already waiting for this datagram, so it's the wait after it that fails.
-fn send_and_break_socket(datagram: Str) {
-  Udp.receive.answer_next(each(:closed, :malformed))
-  send_at_once([datagram])
-}
-
 test "a failed socket is logged, the totals are given, and the exit code is 1" {
   with_collector(["--backlog", "2"], () => {
     start_pipeline()
     since = checkpoint()
     send_and_break_socket(original("A"))
     expect forwarded() == [original("A")]
-    scenarios.close("pipeline")
+    close_pipeline()
     wait(1s)
     expect since.log_lines() == ["error: the socket failed", "info: totals {totals(forwarded: 1)}"]
     expect since.exit_codes() == [1]
@@ -458,7 +387,7 @@ test "a failed socket is logged, the totals are given, and the exit code is 1" {
 test "the backlog is still delivered after the socket has failed" {
   with_collector(() => {
     since = checkpoint()
-    send("a", heathrow)
+    send_from("a", heathrow)
     send_and_break_socket(gatwick)
     wait(1s)
     expect since.was_logged("the socket failed")
@@ -485,9 +414,9 @@ fn send_sighup() { scenarios.reload_config([]) }
 fn send_fifty_around_sighup() -> List<Text> {
   reports = List.filled_by(50, i => original("S{i}"))
   since = checkpoint()
-  broadcast(reports)
+  try_send_and_wait_1s(reports)
   send_sighup()
-  broadcast(reports)
+  try_send_and_wait_1s(reports)
   expect since.log_lines().count(line => line == "info: ignored SIGHUP") == 1
   reports
 }
@@ -552,7 +481,7 @@ test "lost datagrams are warned of within 5 seconds, at most once a second, and 
   losses: Losses,
 ) with Dropped = Tally {}, Datagrams = CountingSystem { has_count: true } {
   with_collector(() => {
-    send("a", heathrow)  // The pipeline is down, so this makes the shutdown last.
+    send_from("a", heathrow)  // The pipeline is down, so this makes the shutdown last.
     since = checkpoint()
     var history = List<(Int, Int)>()  // how many had been lost, and warnings logged
     for loss in losses {
@@ -602,34 +531,21 @@ test "where the system doesn't count lost datagrams, nothing is said of them"
 
 // The tests below are of --state.
 
-fn with_state(options: [Str] = [], scene: fn()) {
-  with_collector(["--state", "state"] + options, scene)
-}
-
-// Starts the collector on the folder with just these other options, whatever it had before.
-// Returns what it logged at first, apart from an unreachable pipeline.
-fn restart(options: [Str] = [], folder: Str = "state") -> List<Text> {
-  since = checkpoint()
-  start_collector(["--state", folder] + options)
-  wait(100ms)
-  since.log_lines().filter(line => not line.contains("unreachable"))
-}
-
 test "after a restart with --state, copies are still absorbed" {
   with_state(() => {
     start_pipeline()
     since = scenarios.Checkpoint {}
     lines = [original("A"), correction("A"), original("B")]
-    send_in_turn(lines)
+    send_100ms_apart(lines)
     expect tasks.all(() => send_sigterm(), forwarded).1 == lines
     expect since.log_lines().has("info: restored ring=0 backlog=0")
     expect since.exit_codes() == [0] and not since.was_logged("kept")
-    scenarios.close("pipeline")
+    close_pipeline()
 
     expect restart() == ["info: restored ring=2 backlog=0"]
     start_pipeline()
-    send_in_turn(lines)
-    send_in_turn([correction("B")])
+    send_100ms_apart(lines)
+    send_100ms_apart([correction("B")])
     expect forwarded() == [correction("B")]
     expect final_totals() == totals(forwarded: 1, corrections: 1, duplicates: 2, superseded: 1)
   })
@@ -638,7 +554,7 @@ test "after a restart with --state, copies are still absorbed" {
 // With `--backlog 2`, and the pipeline down. Returns the reports.
 fn keep_four() -> List<Text> {
   lines = [original("A"), original("B"), original("C"), correction("A")]
-  send_in_turn(lines)
+  send_100ms_apart(lines)
   since = checkpoint()
   send_sigterm()
   expect since.log_lines().has("info: reports were kept for the next start count=4")
@@ -650,7 +566,7 @@ test "kept reports go ahead of new ones, and all but the first count toward the 
   with_state(["--backlog", "2"], () => {
     kept = keep_four()
     expect restart(["--backlog", "2"]) == ["info: restored ring=3 backlog=4"]
-    send_in_turn([original("D"), correction("B"), correction("C")])
+    send_100ms_apart([original("D"), correction("B"), correction("C")])
     start_pipeline()
     expect forwarded() == kept + [correction("B")]
     expect final_totals() == totals(forwarded: 1, corrections: 1, dropped: 2)
@@ -669,7 +585,7 @@ test "a backlog that's too small is refused, and a ring that's too small is evic
     expect restart(["--backlog", "2", "--capacity", "1"]) == ["info: restored ring=1 backlog=4"]
     start_pipeline()
     expect forwarded() == kept
-    send_in_turn([original("C")])
+    send_100ms_apart([original("C")])
     expect final_totals() == totals(duplicates: 1)
   })
 }
@@ -680,13 +596,13 @@ test "a smaller ring keeps the latest observations" {
     a = "OBS A 2027-01-06T07:50:00Z temp=75"
     b = "OBS B 2027-01-06T07:30:00Z temp=75"
     c = "OBS C 2027-01-06T07:40:00Z temp=75"
-    send_in_turn([a, b, c])
+    send_100ms_apart([a, b, c])
     expect forwarded() == [a, b, c]
     send_sigterm()
-    scenarios.close("pipeline")
+    close_pipeline()
     expect restart(["--capacity", "2"]) == ["info: restored ring=2 backlog=0"]
     start_pipeline()
-    send_in_turn([a, c, b])
+    send_100ms_apart([a, c, b])
     expect forwarded() == [b]
     expect final_totals() == totals(forwarded: 1, duplicates: 2)
   })
@@ -701,13 +617,13 @@ const warning = "warn: the last run didn't stop cleanly"
 test "a crash keeps the reports that have waited for a second" {
   with_state(() => {
     lines = [original("A"), original("B"), correction("A")]
-    send_in_turn(lines)
+    send_100ms_apart(lines)
     wait(each(900ms, 2s))
     crash()
     expect restart() == [warning, "info: restored ring=2 backlog=3"]
     start_pipeline()
     expect forwarded() == lines
-    send_in_turn(lines)
+    send_100ms_apart(lines)
     expect forwarded() == []
     expect final_totals() == totals(duplicates: 2, superseded: 1)
     expect restart() == ["info: restored ring=2 backlog=0"]
@@ -719,7 +635,7 @@ test "a folder that's in use or damaged is refused" {
     second = scenarios.run_command("--listen 127.0.0.1:8091 --forward 127.0.0.1:9000 --state state")
     expect second.exit_code == 1 and second.stderr.contains("the state folder is in use")
     start_pipeline()
-    send_in_turn([original("A")])
+    send_100ms_apart([original("A")])
     expect forwarded() == [original("A")]
     send_sigterm()
 
@@ -739,14 +655,14 @@ test "a folder that's in use or damaged is refused" {
 test "a failure to save stops the collector, and counts as a crash" {
   with_state(() => {
     start_pipeline()
-    send_in_turn([original("A")])
+    send_100ms_apart([original("A")])
     expect forwarded() == [original("A")]
     wait(2s)
     since = checkpoint()
     scenarios.set_disk_fault(each(:full, :error))
-    send_in_turn([original("B")])
+    send_100ms_apart([original("B")])
     expect forwarded() == []
-    scenarios.close("pipeline")
+    close_pipeline()
     wait(1s)
     expect since.was_logged("error: the state could not be saved")
     expect since.log_lines().last() == "info: totals {totals(forwarded: 2)}"
@@ -755,18 +671,23 @@ test "a failure to save stops the collector, and counts as a crash" {
     scenarios.set_disk_fault(:ok)
     expect restart().has(warning)
     start_pipeline()
-    send_in_turn([original("A"), original("B")])
+    send_100ms_apart([original("A"), original("B")])
     expect forwarded() == [original("B")]
   })
 }
 
 test "a failure to save loses no report that was saved, even if it comes at SIGTERM" {
   with_state(() => {
-    send_in_turn([original("A"), original("B")])
+    send_100ms_apart([original("A"), original("B")])
     wait(1s)
     since = checkpoint()
     scenarios.set_disk_fault(each(:full, :error))
-    if each(false, true) { send_sigterm() } else { send_in_turn([original("A"), original("C")]) }
+    if each(false, true) {
+      send_sigterm()
+    } else {
+      send_100ms_apart([original("A"), original("C")])
+    }
+
     wait(6s)
     expect since.was_logged("error: the state could not be saved")
     expect since.exit_codes() == [1] and not since.was_logged("kept")
@@ -774,7 +695,7 @@ test "a failure to save loses no report that was saved, even if it comes at SIGT
     scenarios.set_disk_fault(:ok)
     _ = restart()
     start_pipeline()
-    send_in_turn([original("C")])
+    send_100ms_apart([original("C")])
     expect forwarded() == [original("A"), original("B"), original("C")]
   })
 }
@@ -834,10 +755,10 @@ fn mode_of(path: Path) -> Int? {
 test "a folder that's restored with looser modes has the collector's files made private" {
   with_state(() => {
     start_pipeline()
-    send_in_turn([original("A")])
+    send_100ms_apart([original("A")])
     expect forwarded() == [original("A")]
     send_sigterm()
-    scenarios.close("pipeline")
+    close_pipeline()
 
     own: List<Path> = ["state/state.0", "state/state.1", "state/state.end"]
     scenarios.write_file("state/notes.txt", "mine")
@@ -847,7 +768,7 @@ test "a folder that's restored with looser modes has the collector's files made 
     expect own.all(path => mode_of(path) == 0o600)
     expect mode_of("state/notes.txt") == 0o644 and mode_of("state") == 0o755
 
-    send_in_turn([original("A")])
+    send_100ms_apart([original("A")])
     expect final_totals() == totals(duplicates: 1)
     expect restart() == ["info: restored ring=1 backlog=0"]
   })
@@ -862,7 +783,7 @@ test "whatever their modes, the collector's files are private before it runs, or
   chmod: Chmod,
 ) {
   with_state(() => {
-    broadcast([original("A")])
+    try_send_and_wait_1s([original("A")])
     if has_crashed { scenarios.kill() } else { send_sigterm() }
     scenarios.write_file("state/state.torn", "what an earlier crash cut short")
     scenarios.write_file("state/state.bak", "someone's copy")
@@ -941,16 +862,16 @@ fn play(
     match happening {
       :report(is_correction, site, is_later) => {
         kind = if is_correction { "COR" } else { "OBS" }
-        send("a", "{kind} S{site} 2027-01-06T07:5{if is_later { 1 } else { 0 }}:00Z temp=75")
+        send_from("a", "{kind} S{site} 2027-01-06T07:5{if is_later { 1 } else { 0 }}:00Z temp=75")
       }
       :stop_and_start => if has_restarts { _ = restart(options, folder) }
     }
   }
 
-  send("a", original("last"))  // The pipeline gets at least one line, so there's a connection.
+  send_from("a", original("last"))  // The pipeline gets at least one line, so there's a connection.
   start_pipeline()
   received = forwarded()
-  scenarios.close("pipeline")
+  close_pipeline()
   verdicts = since.log_lines().filter(line => line.contains("report="))
   (
     verdicts.map(line => "{line.cut_text(" from=").0}: {line.cut_text("report=").1 else ""}"),
@@ -990,13 +911,6 @@ fn steady_pipeline() {
   }
 }
 
-// Whether or not the collector is running.
-fn broadcast(datagrams: [Text]) {
-  :ok(radio) = Udp.connect("127.0.0.1", 8090) else return
-  for datagram in datagrams { _ = Udp.write(radio, datagram) }
-  wait(1s)
-}
-
 test "whatever fails, the pipeline gets nothing twice, and no original after its correction"
     with Received = Lines {} {
   scenarios.run(main, settings: arguments(["--state", "state"]), beside: steady_pipeline, () => {
@@ -1004,18 +918,18 @@ test "whatever fails, the pipeline gets nothing twice, and no original after its
 
     // A silent pipeline can't be told from a slow one, which gets as long as it needs.
     simulate(except: [:silence], () => {
-      broadcast(lines[..3])
+      try_send_and_wait_1s(lines[..3])
       start_collector(["--state", "state"])
-      broadcast(lines)
+      try_send_and_wait_1s(lines)
     })
 
     // What the last run built on has to be on the disk too.
     _ = restart()
-    broadcast(lines + [original("D")])
+    try_send_and_wait_1s(lines + [original("D")])
     wait(3s)
     scenarios.power_loss()
     _ = restart()
-    broadcast(lines + [original("D")])
+    try_send_and_wait_1s(lines + [original("D")])
     wait(3s)
 
     received = Received.all()
@@ -1033,17 +947,17 @@ test "whatever fails, the pipeline gets nothing twice, and no original after its
 test "whatever fails while the pipeline is down, even during a start, no saved report is lost" {
   with_state(() => {
     (saved, later) = ([original("A"), correction("A")], [correction("B"), original("C")])
-    broadcast(saved)
+    try_send_and_wait_1s(saved)
     simulate(() => {
       scenarios.kill()
       start_collector(["--state", "state"])
-      broadcast(later)
+      try_send_and_wait_1s(later)
       start_collector(["--state", "state"])
     })
 
     // The later ones were either kept or forgotten altogether. A lost datagram changes their order.
     _ = restart()
-    broadcast(later)
+    try_send_and_wait_1s(later)
     start_pipeline()
     received = forwarded()
     expect received[..2] == saved and received[2..].sorted() == later
@@ -1054,18 +968,18 @@ test "a crash loses at most 100 waiting reports to a stalled pipeline, and none 
   with_state(() => {
     lines = List.filled_by(300, i => original("S{i}").pad_end(4000, 'x'))
     start_pipeline()
-    send("a", original("first"))
+    send_from("a", original("first"))
     expect forwarded() == [original("first")]
-    for some_lines in lines.chunks(10) { broadcast(some_lines) }
+    for some_lines in lines.chunks(10) { try_send_and_wait_1s(some_lines) }
 
     has_gone = each(false, true)
     if has_gone {
-      scenarios.close("pipeline")
+      close_pipeline()
       wait(1s)
     }
 
     crash()
-    if not has_gone { scenarios.close("pipeline") }
+    if not has_gone { close_pipeline() }
     _ = restart()
     start_pipeline()
     received = forwarded()
@@ -1081,12 +995,12 @@ test "whatever fails during a checkpoint, no saved report is lost or forgotten" 
   with_state(() => {
     // A checkpoint is due at 4 MiB, which the last 30 of these pass.
     lines = List.filled_by(1030, i => original("S{i}").pad_end(4096, 'x'))
-    for some_lines in lines[..1000].chunks(100) { broadcast(some_lines) }
+    for some_lines in lines[..1000].chunks(100) { try_send_and_wait_1s(some_lines) }
     expect scenarios.read_file_bytes("state/state.1") is some(spare) and spare.size < 4096
-    simulate(only: [:crash, :power_loss, :error], () => broadcast(lines[1000..]))
+    simulate(only: [:crash, :power_loss, :error], () => try_send_and_wait_1s(lines[1000..]))
 
     _ = restart()
-    broadcast(lines[1000..])
+    try_send_and_wait_1s(lines[1000..])
     scenarios.power_loss()
     expect restart().last() == "info: restored ring=1030 backlog=1030"
     start_pipeline()
@@ -1098,9 +1012,9 @@ test "at a stop with a stalled pipeline, each report is either in transit or kep
   with_state(() => {
     lines = List.filled_by(200, i => original("S{i}").pad_end(4000, 'x'))
     start_pipeline()
-    send("a", original("first"))
+    send_from("a", original("first"))
     expect forwarded() == [original("first")]
-    for some_lines in lines.chunks(10) { broadcast(some_lines) }
+    for some_lines in lines.chunks(10) { try_send_and_wait_1s(some_lines) }
 
     // Of the 16 whole lines in transit, the pipeline's machine has acknowledged 8. Part of the 17th
     // has been written too.
@@ -1109,7 +1023,7 @@ test "at a stop with a stalled pipeline, each report is either in transit or kep
     expect since.was_logged("left unsent count=8") and since.exit_codes() == [1]
     expect since.was_logged("kept for the next start count=184")
 
-    scenarios.close("pipeline")
+    close_pipeline()
     expect restart() == ["info: restored ring=201 backlog=184"]
     start_pipeline()
     expect forwarded() == lines[16..]
@@ -1119,16 +1033,16 @@ test "at a stop with a stalled pipeline, each report is either in transit or kep
 test "the reports that wait for a silent pipeline outlast a stop or a crash" {
   with_state(() => {
     start_pipeline()
-    send("a", original("first"))
+    send_from("a", original("first"))
     expect forwarded() == [original("first")]
 
     // The pipeline's machine acknowledges 8 of these. The disk is slow, so the first of the later
     // ones is cleared for sending only once the silence has been noticed.
     since = checkpoint()
-    broadcast(List.filled_by(9, i => original("S{i}").pad_end(4000, 'x')))
+    try_send_and_wait_1s(List.filled_by(9, i => original("S{i}").pad_end(4000, 'x')))
     scenarios.set_disk_fault(:slow(700ms))
     later = List.filled_by(5, i => original("later{i}"))
-    for line in later { broadcast([line, line, line]) }
+    for line in later { try_send_and_wait_1s([line, line, line]) }
     wait(2s)
     expect since.log_lines().filter(line => not line.contains("absorbed a duplicate"))
       == ["warn: the pipeline isn't acknowledging reports"]
@@ -1142,7 +1056,7 @@ test "the reports that wait for a silent pipeline outlast a stop or a crash" {
       expect since.was_logged("kept for the next start count=5")
     }
 
-    scenarios.close("pipeline")
+    close_pipeline()
     _ = restart()
     start_pipeline()
     expect forwarded() == later
@@ -1165,7 +1079,7 @@ test "each copy of a stale observation is turned away, but only with --max-age" 
     recently = ago(10m)
     (a, b) = (original_at("A", recently), original_at("B", ago(2h)))
     fixed = correction_at("A", recently)
-    send_in_turn([a, b, b, b, fixed])
+    send_100ms_apart([a, b, b, b, fixed])
     warnings = since.log_lines().count(line => {
       line.starts_with("warn: turned away a stale observation from=\"127.0.0.1:")
         and line.ends_with(" report=\"{b}\"")
@@ -1185,7 +1099,7 @@ test "a stale observation evicts nothing" {
   with_collector(["--max-age", "1", "--capacity", "2"], () => {
     start_pipeline()
     (a, b) = (original_at("A", ago(10m)), original_at("B", ago(20m)))
-    send_in_turn([a, b, original_at("C", ago(2h)), b])
+    send_100ms_apart([a, b, original_at("C", ago(2h)), b])
     expect forwarded() == [a, b]
     expect final_totals() == totals(forwarded: 2, duplicates: 1, stale: 1)
   })
@@ -1194,7 +1108,7 @@ test "a stale observation evicts nothing" {
 test "a stale observation doesn't count as dropped when the backlog is full" {
   with_collector(["--max-age", "1", "--backlog", "1"], () => {
     lines = ["A", "B", "C"].map(station => original_at(station, ago(10m)))
-    send_in_turn(lines + [original_at("D", ago(2h))])
+    send_100ms_apart(lines + [original_at("D", ago(2h))])
     start_pipeline()
     expect forwarded() == lines[..2]
     expect final_totals() == totals(forwarded: 2, dropped: 1, stale: 1)
@@ -1205,9 +1119,9 @@ test "reports that grow old stay in the ring and the backlog" {
   with_collector(["--max-age", "1"], () => {
     at = ago(59m + 57s)
     taken = [original_at("A", at), correction_at("B", at)]
-    send_in_turn(taken)
+    send_100ms_apart(taken)
     wait(5s)
-    send_in_turn(["A", "B", "C"].map(station => original_at(station, at)))
+    send_100ms_apart(["A", "B", "C"].map(station => original_at(station, at)))
     start_pipeline()
     expect forwarded() == taken
     expect final_totals()
@@ -1220,11 +1134,11 @@ test "an old correction is forwarded, whether its original is held, evicted or w
     start_pipeline()
     at = ago(10m)
     taken = [original_at("evicted", at), original_at("held", at)]
-    send_in_turn(taken)
+    send_100ms_apart(taken)
     scenarios.move_clock(2h)
-    send_in_turn([original_at("late", at)])
+    send_100ms_apart([original_at("late", at)])
     fixes = ["held", "evicted", "late"].map(station => correction_at(station, at))
-    for fix in fixes { send_in_turn([fix, fix]) }
+    for fix in fixes { send_100ms_apart([fix, fix]) }
     expect forwarded() == taken + fixes
     expect final_totals() == totals(forwarded: 5, corrections: 3, duplicates: 3, stale: 1)
   })
@@ -1233,20 +1147,20 @@ test "an old correction is forwarded, whether its original is held, evicted or w
 test "--max-age isn't saved, and doesn't apply to what's restored" {
   with_state(() => {
     (a, b) = (original_at("A", ago(3h)), original_at("B", ago(3h)))
-    send_in_turn([a])
+    send_100ms_apart([a])
     send_sigterm()
 
     expect restart(["--max-age", "1"]) == ["info: restored ring=1 backlog=1"]
     start_pipeline()
     expect forwarded() == [a]
-    send_in_turn([a, b])
+    send_100ms_apart([a, b])
     expect final_totals() == totals(duplicates: 1, stale: 1)
     expect forwarded() == []
-    scenarios.close("pipeline")
+    close_pipeline()
 
     expect restart() == ["info: restored ring=1 backlog=0"]
     start_pipeline()
-    send_in_turn([b])
+    send_100ms_apart([b])
     expect forwarded() == [b]
   })
 }
@@ -1255,7 +1169,7 @@ test "the largest --max-age is a year" {
   with_collector(["--max-age", "8760"], () => {
     start_pipeline()
     lines = [original_at("A", ago(24h * 364)), original_at("B", ago(24h * 366))]
-    send_in_turn(lines)
+    send_100ms_apart(lines)
     expect forwarded() == lines[..1]
     expect final_totals() == totals(forwarded: 1, stale: 1)
   })
