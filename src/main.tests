@@ -1,272 +1,17 @@
+// Scenes of how a run begins and ends. Those of the other rules are in scenes/.
 import file_details
-import sockets { Datagrams }
+import net
+import tasks
 import test_peers
-import time
-import server/scenarios { checkpoint, send_sigterm, wait, write_bytes }
+import server/scenarios { checkpoint, send_sigterm, wait }
 import ./scenes/steps {
-  arguments, close_pipeline, corrected, correction, final_totals, forwarded, gatwick, heathrow,
-  original, restart, send_100ms_apart, send_and_break_socket, send_at_one_instant, send_from,
-  start_collector, start_pipeline, totals, try_send_and_wait_1s, with_collector, with_state,
+  SmallBacklog, arguments, close_pipeline, corrected, correction, final_totals, forwarded, gatwick,
+  heathrow, original, restart, send_100ms_apart, send_and_break_socket, send_at_one_instant,
+  send_from, start_collector, start_pipeline, totals, try_send_and_wait_1s, with_collector,
+  with_state,
 }
 
 with scenarios
-
-test "a report that's sent several times is forwarded once, from whichever address" {
-  with_collector(() => {
-    start_pipeline()
-    since = checkpoint()
-    send_from("a", heathrow)
-    send_from("a", heathrow)
-    send_from("b", gatwick)
-    send_from("relay", "{heathrow}\n")
-    expect forwarded() == [heathrow, gatwick]
-    expect since.log_lines().count(line => line.contains("absorbed a duplicate")) == 2
-    expect since.was_logged("report=\"{heathrow}\"")
-  })
-}
-
-test "stations that resend at the same time each have their report forwarded once" {
-  with_collector(() => {
-    start_pipeline()
-    _ = simulate(only: [], () => tasks.map_index(4, i => {
-      for _ in 0..2 {
-        send_from("radio-{i}", if i % 2 == 0 { heathrow } else { gatwick })
-      }
-    }))
-
-    expect forwarded().sorted() == [gatwick, heathrow]
-  })
-}
-
-test "a full ring forgets the oldest observation" {
-  with_collector(["--capacity", "2"], () => {
-    start_pipeline()
-    oldest = "OBS EGLL 2027-03-01T07:50:00Z temp=6"
-    for line in [heathrow, oldest, gatwick, heathrow, gatwick, oldest] { send_from("a", line) }
-    expect forwarded() == [heathrow, oldest, gatwick, oldest]
-  })
-}
-
-test "a late correction is forwarded once, and a straggling original doesn't undo it" {
-  with_collector(() => {
-    start_pipeline()
-    send_from("a", heathrow)
-    wait(5m)
-    since = checkpoint()
-    for line in [corrected, heathrow, corrected] { send_from("a", line) }
-    expect forwarded() == [heathrow, corrected]
-    expect since.was_logged("forwarding a correction")
-    expect since.was_logged("absorbed an original that has been corrected")
-
-    expect final_totals() == totals(forwarded: 2, corrections: 1, duplicates: 1, superseded: 1)
-  })
-}
-
-test "a correction that overtakes its original is forwarded in its place" {
-  with_collector(() => {
-    start_pipeline()
-    for line in [corrected, heathrow] { send_from("a", line) }
-    expect forwarded() == [corrected]
-  })
-}
-
-test "a station can correct a correction, and then correct it back" {
-  with_collector(() => {
-    start_pipeline()
-    lines = [heathrow, corrected, "COR EGLL 2027-03-01T08:50:00Z temp=5.8", corrected]
-    for line in lines { send_from("a", line) }
-    expect forwarded().join("\n") == lines.join("\n")
-  })
-}
-
-test "a station whose clock is years ahead can't crowd the others out of the ring" {
-  with_collector(["--capacity", "2"], () => {
-    start_pipeline()
-    for year in 2072..2075 {
-      send_from("broken", "OBS EGSS {year}-03-01T08:50:00Z temp=6")
-    }
-
-    for line in [heathrow, gatwick, heathrow, gatwick] { send_from("a", line) }
-    expect forwarded() == [heathrow, gatwick]
-  })
-}
-
-test "malformed datagrams are counted and logged, and not forwarded" {
-  with_collector(() => {
-    start_pipeline()
-    since = checkpoint()
-    send_from("a", "hello\nthere")
-    send_from("a", heathrow)
-    send_from("a", heathrow.pad_end(60_000, 'x'))
-    expect since.was_logged(`reason="not_text" begins="hello\x0athere" bytes=11 count=1`)
-    expect since.was_logged("bytes=60000 count=2")
-    expect forwarded() == [heathrow]
-
-    expect final_totals() == totals(forwarded: 1, malformed: 2)
-    expect since.exit_codes() == [0]
-  })
-}
-
-test "reports wait for the pipeline, as far as the backlog has room" {
-  with_collector(["--backlog", "1"], () => {
-    since = checkpoint()
-    send_from("a", heathrow)  // This one is being sent, so it has left the backlog.
-    send_from("b", "{gatwick}\r\n")
-    stansted = "OBS EGSS 2027-03-01T08:50:00Z temp=6"
-    send_from("c", stansted)
-    expect since.was_logged("the pipeline is unreachable")
-    expect since.was_logged("the backlog is full")
-
-    start_pipeline()
-    expect forwarded() == [heathrow, gatwick]
-
-    // The dropped report wasn't remembered, so its next copy gets through.
-    send_from("c", stansted)
-    expect forwarded() == [stansted]
-  })
-}
-
-fn overfill_and_correct() {
-  send_100ms_apart([original("A"), original("B"), original("C"), original("D")])
-  send_100ms_apart([correction("A"), correction("A"), correction("A")])
-}
-
-test "a correction gets past a backlog that's full of originals" {
-  with_collector(["--backlog", "2"], () => {
-    overfill_and_correct()
-    start_pipeline()
-    expect forwarded() == [original("A"), original("B"), original("C"), correction("A")]
-    expect final_totals() == totals(forwarded: 4, corrections: 1, duplicates: 2, dropped: 1)
-  })
-}
-
-test "a correction that finds twice the backlog waiting is dropped, and leaves the ring alone" {
-  with_collector(["--backlog", "2"], () => {
-    taken = [original("A"), original("B"), original("C"), correction("A"), correction("B")]
-    send_100ms_apart(taken)
-    since = checkpoint()
-    send_100ms_apart([correction("C")])
-    expect since.log_lines() is [line]
-      and line.starts_with("error: dropped a report, as the backlog is full")
-      and line.ends_with("report=\"{correction("C")}\"")
-
-    start_pipeline()
-    expect forwarded() == taken
-    send_100ms_apart([original("C")])
-    expect since.was_logged("absorbed a duplicate")
-    send_100ms_apart([correction("C")])
-    expect forwarded() == [correction("C")]
-    expect final_totals() == totals(forwarded: 6, corrections: 3, duplicates: 1, dropped: 1)
-  })
-}
-
-test "a correction gets past a full backlog even if the ring doesn't hold its original" {
-  with_collector(["--backlog", "2"], () => {
-    taken = [original("A"), original("B"), original("C"), correction("D")]
-    send_100ms_apart(taken)
-    send_100ms_apart([original("D"), original("E")])
-    start_pipeline()
-    expect forwarded() == taken
-    expect final_totals() == totals(forwarded: 4, corrections: 1, superseded: 1, dropped: 1)
-  })
-}
-
-test "waiting corrections count toward the limit for originals" {
-  with_collector(["--backlog", "2"], () => {
-    send_100ms_apart([original("A"), correction("A"), correction("B"), original("C")])
-    start_pipeline()
-    expect forwarded() == [original("A"), correction("A"), correction("B")]
-    expect final_totals() == totals(forwarded: 3, corrections: 2, dropped: 1)
-  })
-}
-
-test "a correction that got past a full backlog counts as unsent at shutdown" {
-  with_collector(["--backlog", "2"], () => {
-    overfill_and_correct()
-    since = checkpoint()
-    expect final_totals() == totals(forwarded: 4, corrections: 1, duplicates: 2, dropped: 1)
-    expect since.log_lines().has("error: reports were left unsent count=4")
-    expect since.exit_codes() == [1]
-  })
-}
-
-test "the largest backlog is allowed, and takes both kinds of report" {
-  with_collector(["--backlog", "1000000000"], () => {
-    lines = [original("A"), original("B"), correction("A")]
-    send_100ms_apart(lines)
-    start_pipeline()
-    expect forwarded() == lines
-  })
-}
-
-type SmallBacklog = Int where 1 <= it <= 3
-type Arrival = new_original | correction_of_previous | correction_of_unseen
-type Outage = List<Arrival> where it.size <= 12
-
-// No two of these are copies, and no original follows its correction.
-fn Arrival.line(self, number: Int) -> Text {
-  match self {
-    :new_original => original("S{number}")
-    :correction_of_previous => "{correction("S{number - 1}")} revision={number}"
-    :correction_of_unseen => correction("S{number}")
-  }
-}
-
-test "in any outage, originals have the backlog's room and corrections twice that" (
-  limit: SmallBacklog,
-  outages: [Outage; 2],
-) {
-  with_collector(["--backlog", "{limit}"], () => {
-    var sent_count = 0, taken_count = 0
-    for outage in outages {
-      var taken = List<Text>()
-      for arrival in outage {
-        line = arrival.line(sent_count)
-        send_from("a", line)
-        sent_count += 1
-        waiting = max(taken.size - 1, 0)  // The first is being sent.
-        if waiting < (if arrival is :new_original { limit } else { 2 * limit }) { taken.push(line) }
-      }
-
-      start_pipeline()
-      received = forwarded()
-      close_pipeline()
-      expect received == taken
-      taken_count += taken.size
-
-      // However many originals there were, they haven't cost the first corrections their place.
-      expect received.count(line => line.starts_with("COR"))
-        >= min(outage.count(arrival => arrival is not :new_original), limit)
-    }
-
-    logged = final_totals()
-    expect logged.starts_with("forwarded={taken_count} ")
-    expect logged.ends_with(" dropped={sent_count - taken_count} stale=0")
-  })
-}
-
-test "a pipeline that has been down for long is tried again within 2 seconds" {
-  with_collector(() => {
-    send_from("a", heathrow)
-    wait(each(1m, 61s, 10m) + 250ms * each(0..8), jumps: 10_000)
-    start_pipeline()
-    expect write_bytes("pipeline", "", 2100ms).bytes() == "{heathrow}\n".bytes
-  })
-}
-
-test "after a restart, a copy is forwarded again" {
-  with_collector(() => {
-    start_pipeline()
-    send_from("a", heathrow)
-    expect forwarded() == [heathrow]
-    send_sigterm()
-    close_pipeline()
-    start_collector()
-    start_pipeline()
-    send_from("a", heathrow)
-    expect forwarded() == [heathrow]
-  })
-}
 
 test "a bad option exits with 2" {
   scenarios.run(main, autostart: false, () => {
@@ -443,89 +188,6 @@ test "SIGHUP doesn't cut a shutdown short" {
     expect logged == totals(forwarded: 50, duplicates: 50) and since.was_logged("ignored SIGHUP")
     expect since.was_logged("left unsent count=50") and since.exit_codes() == [1]
     expect checkpoint().at - since.at >= 4000
-  })
-}
-
-shared port Dropped = Tally { add, count }
-
-type Tally { total: Int = 0 }
-
-fn Tally.add(edit self, count: Int) { @total += count }
-fn Tally.count(self) -> Int { @total }
-
-// A system that counts the datagrams that it drops in 32 bits, as Linux does, or gives no count.
-type CountingSystem { has_count: Bool }
-
-CountingSystem is Datagrams {
-  fn get_option(self, _socket: net.Socket, what: sockets.SocketOption) -> Datagrams.get_option {
-    if not @has_count or what is not :dropped { return :failed(:absent) }
-    :ok(:number(Dropped.count() % (1 << 32)))
-  }
-
-  forward open, set_option, bind, connect, listen, accept, local_address, accept_sender
-  forward set_permissions, join_multicast, leave_multicast, send, send_path, receive, reply_from
-  forward receive_local
-}
-
-const loss_warning = "warn: datagrams were lost at the socket count="
-
-fn losses_logged(since: scenarios.Checkpoint) -> List<Int> {
-  since.log_lines().filter_map(line => line.strip_prefix(loss_warning)?.to_int())
-}
-
-// So many datagrams are lost, and then so many half seconds pass.
-type Loss { count: Int, pause: Int } where 0 <= count <= 1_000_000_000, 1 <= pause <= 12
-type Losses = List<Loss> where it.size <= 8
-
-test "lost datagrams are warned of within 5 seconds, at most once a second, and before the totals" (
-  losses: Losses,
-) with Dropped = Tally {}, Datagrams = CountingSystem { has_count: true } {
-  with_collector(() => {
-    send_from("a", heathrow)  // The pipeline is down, so this makes the shutdown last.
-    since = checkpoint()
-    var history = List<(Int, Int)>()  // how many had been lost, and warnings logged
-    for loss in losses {
-      Dropped.add(loss.count)
-      for _ in 0..loss.pause {
-        wait(500ms)
-        logged = losses_logged(since)
-        history.push((Dropped.count(), logged.size))
-        expect logged.is_sorted() and Set.of(logged).size == logged.size
-        expect logged.all(count => count > 0 and history.any(((lost, _)) => lost == count))
-        if history.get(history.size - 10) is some((lost, _)) {
-          expect (logged.last() else 0) >= lost
-        }
-
-        if history.get(history.size - 3) is some((_, warnings)) {
-          expect logged.size <= warnings + 1
-        }
-      }
-    }
-
-    // Those that are lost once it has stopped receiving don't count.
-    lost = Dropped.count()
-    stopping = checkpoint()
-    _ = tasks.all(
-      () => send_sigterm(),
-      () => {
-        wait(1s)
-        Dropped.add(1)
-      },
-    )
-
-    expect losses_logged(stopping).last() == if lost > 0 { some(lost) } else { none }
-    expect stopping.log_lines().last() is some(line) and line.ends_with(" dropped=0 stale=0")
-    expect stopping.exit_codes() == [1]  // for the report that was left unsent
-  })
-}
-
-test "where the system doesn't count lost datagrams, nothing is said of them"
-    with Dropped = Tally { total: 1 }, Datagrams = CountingSystem { has_count: false } {
-  with_collector(() => {
-    since = checkpoint()
-    wait(10s)
-    send_sigterm()
-    expect since.log_lines().size == 1 and since.exit_codes() == [0]
   })
 }
 
@@ -1060,117 +722,5 @@ test "the reports that wait for a silent pipeline outlast a stop or a crash" {
     _ = restart()
     start_pipeline()
     expect forwarded() == later
-  })
-}
-
-// The tests below are of --max-age.
-
-fn original_at(station: Str, at: Moment) -> Text { "OBS {station} {time.format(at)} temp=7.5" }
-fn correction_at(station: Str, at: Moment) -> Text { "COR {station} {time.format(at)} temp=5.7" }
-
-fn ago(age: Duration) -> Moment { Clock.now() - age }
-
-test "each copy of a stale observation is turned away, but only with --max-age" {
-  has_limit = each(true, false)
-  options: List<Str> = if has_limit { ["--max-age", "1"] } else { [] }
-  with_collector(options, () => {
-    start_pipeline()
-    since = checkpoint()
-    recently = ago(10m)
-    (a, b) = (original_at("A", recently), original_at("B", ago(2h)))
-    fixed = correction_at("A", recently)
-    send_100ms_apart([a, b, b, b, fixed])
-    warnings = since.log_lines().count(line => {
-      line.starts_with("warn: turned away a stale observation from=\"127.0.0.1:")
-        and line.ends_with(" report=\"{b}\"")
-    })
-
-    if has_limit {
-      expect forwarded() == [a, fixed] and warnings == 3
-      expect final_totals() == totals(forwarded: 2, corrections: 1, stale: 3)
-    } else {
-      expect forwarded() == [a, b, fixed] and warnings == 0
-      expect final_totals() == totals(forwarded: 3, corrections: 1, duplicates: 2)
-    }
-  })
-}
-
-test "a stale observation evicts nothing" {
-  with_collector(["--max-age", "1", "--capacity", "2"], () => {
-    start_pipeline()
-    (a, b) = (original_at("A", ago(10m)), original_at("B", ago(20m)))
-    send_100ms_apart([a, b, original_at("C", ago(2h)), b])
-    expect forwarded() == [a, b]
-    expect final_totals() == totals(forwarded: 2, duplicates: 1, stale: 1)
-  })
-}
-
-test "a stale observation doesn't count as dropped when the backlog is full" {
-  with_collector(["--max-age", "1", "--backlog", "1"], () => {
-    lines = ["A", "B", "C"].map(station => original_at(station, ago(10m)))
-    send_100ms_apart(lines + [original_at("D", ago(2h))])
-    start_pipeline()
-    expect forwarded() == lines[..2]
-    expect final_totals() == totals(forwarded: 2, dropped: 1, stale: 1)
-  })
-}
-
-test "reports that grow old stay in the ring and the backlog" {
-  with_collector(["--max-age", "1"], () => {
-    at = ago(59m + 57s)
-    taken = [original_at("A", at), correction_at("B", at)]
-    send_100ms_apart(taken)
-    wait(5s)
-    send_100ms_apart(["A", "B", "C"].map(station => original_at(station, at)))
-    start_pipeline()
-    expect forwarded() == taken
-    expect final_totals()
-      == totals(forwarded: 2, corrections: 1, duplicates: 1, superseded: 1, stale: 1)
-  })
-}
-
-test "an old correction is forwarded, whether its original is held, evicted or was turned away" {
-  with_collector(["--max-age", "1", "--capacity", "1"], () => {
-    start_pipeline()
-    at = ago(10m)
-    taken = [original_at("evicted", at), original_at("held", at)]
-    send_100ms_apart(taken)
-    scenarios.move_clock(2h)
-    send_100ms_apart([original_at("late", at)])
-    fixes = ["held", "evicted", "late"].map(station => correction_at(station, at))
-    for fix in fixes { send_100ms_apart([fix, fix]) }
-    expect forwarded() == taken + fixes
-    expect final_totals() == totals(forwarded: 5, corrections: 3, duplicates: 3, stale: 1)
-  })
-}
-
-test "--max-age isn't saved, and doesn't apply to what's restored" {
-  with_state(() => {
-    (a, b) = (original_at("A", ago(3h)), original_at("B", ago(3h)))
-    send_100ms_apart([a])
-    send_sigterm()
-
-    expect restart(["--max-age", "1"]) == ["info: restored ring=1 backlog=1"]
-    start_pipeline()
-    expect forwarded() == [a]
-    send_100ms_apart([a, b])
-    expect final_totals() == totals(duplicates: 1, stale: 1)
-    expect forwarded() == []
-    close_pipeline()
-
-    expect restart() == ["info: restored ring=1 backlog=0"]
-    start_pipeline()
-    send_100ms_apart([b])
-    expect forwarded() == [b]
-  })
-}
-
-test "the largest --max-age is a year" {
-  with_collector(["--max-age", "8760"], () => {
-    start_pipeline()
-    lines = [original_at("A", ago(24h * 364)), original_at("B", ago(24h * 366))]
-    send_100ms_apart(lines)
-    expect forwarded() == lines[..1]
-    expect final_totals() == totals(forwarded: 1, stale: 1)
   })
 }

@@ -14,6 +14,8 @@ pub fn correction(station: Str) -> Text { "COR {station} 2027-01-06T07:50:00Z te
 
 // The collector
 
+pub type SmallBacklog = Int where 1 <= it <= 3
+
 pub fn arguments(options: [Str]) -> List<Str> {
   addresses: List<Str> = ["--listen", "127.0.0.1:8090", "--forward", "127.0.0.1:9000"]
   addresses + options
