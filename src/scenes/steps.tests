@@ -44,6 +44,18 @@ pub fn restart(options: [Str] = [], folder: Str = "state") -> List<Text> {
   since.log_lines().filter(line => not line.contains("unreachable"))
 }
 
+// Sends four reports and stops the collector, which has `--state`, `--backlog 2` and no pipeline.
+// Returns the reports.
+pub fn keep_four() -> List<Text> {
+  lines = [original("A"), original("B"), original("C"), correction("A")]
+  send_100ms_apart(lines)
+  since = checkpoint()
+  send_sigterm()
+  expect since.log_lines().has("info: reports were kept for the next start count=4")
+  expect not since.was_logged("unsent") and since.exit_codes() == [0]
+  lines
+}
+
 // Stops the collector, and returns the totals that its log ends with.
 pub fn final_totals() -> Text {
   since = checkpoint()
