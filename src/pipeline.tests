@@ -7,6 +7,78 @@ import test_peers { PeerEvent, Server, Step, with_peers }
 
 with fake_net, Backlog = backlog.Queue.new(1000), Log = FakeLog.new()
 
+const three: List<Text> = ["one", "two", "three"]
+const address = settings.parse_peer("127.0.0.1:9000") else panic("that's an address")
+
+type LineCount = Int where 1 <= it <= 60
+type LineSize = Int where 2 <= it <= 4096
+
+fn listen() -> net.Conn { net.listen("127.0.0.1", 9000) }
+
+fn accept(listener: net.Conn) -> net.Conn {
+  :ok(connection) = listener.next_client() else panic("the collector didn't connect")
+  connection
+}
+
+fn fill_backlog(lines: [Text]) {
+  for line in lines { expect forward(line, :original) }
+}
+
+// The backlog is closed, so `deliver` returns once it has sent these.
+fn listen_with_final_backlog(lines: [Text]) -> net.Conn {
+  fill_backlog(lines)
+  close_backlog()
+  listen()
+}
+
+// Replies to each line and then works on it for `work`, as a plain server would. It stops at the
+// end of the stream, or when a reply can't be sent. Returns the lines that it read.
+fn read_and_reply(listener: net.Conn, work: Duration) -> List<Text> {
+  :ok(connection) = tasks.limit_waits(1m, () => listener.next_client()) else return []
+  var reader = streams.LineReader.new(system.no_limit), lines = List<Text>()
+  {
+    while connection.next_line(edit reader) {
+      lines.push(reader.line().utf8_lossy())
+      connection.add("ok\n")
+      _ = tasks.sleep(work)
+    }
+  } catch _ {}
+
+  lines
+}
+
+// Stops with `lines` in the backlog, and allows 4 seconds as main does. Returns how many lines were
+// called unsent, and those that `pipeline` read.
+fn shut_down_with(
+  lines: [Text],
+  pipeline: concurrent fn(net.Conn) -> List<Text>,
+) -> (Int, List<Text>) {
+  listener = listen_with_final_backlog(lines)
+  tasks.all(() => tasks.limit_waits(4s, () => deliver(address)), () => pipeline(listener))
+}
+
+type Rebuff = close | reset | read_and_close
+
+// Plays a proxy whose server is down. It takes a connection, and ends it after `delay`.
+fn turn_away(listener: net.Conn, rebuff: Rebuff, delay: Duration) {
+  :ok(connection) = tasks.limit_waits(1m, () => listener.next_client()) else return
+  _ = tasks.sleep(delay)
+  var input = List<u8>()
+  if rebuff is :read_and_close { _ = Net.read_some(connection, edit input, 65_536) }
+  if rebuff is :reset { net.reset(connection) } else { Net.close(connection) }
+}
+
+// Plays a disk that's never idle, as when reports keep arriving.
+fn save_steadily(sync_time: Duration) {
+  loop {
+    _ = Journal.take_batch()
+    if tasks.sleep(sync_time) is not :woke { return }
+    Journal.confirm()
+  }
+}
+
+// Order, and connections that stall or end
+
 // Forwards a line each second. Returns the whole lines that the pipeline read, on all of its
 // connections. `react` is the pipeline's script, which is also told whether the event ended a line.
 // The pipeline closes a connection when the collector does.
@@ -15,7 +87,6 @@ fn lines_received(
   server: Server,
   react: fn(PeerEvent, Bool) -> List<Step>,
 ) -> List<Text> {
-  peer = settings.parse_peer("127.0.0.1:9000") else panic("that's an address")
   var received = List<Text>()
   outcome = with_peers(
     1h,
@@ -26,7 +97,7 @@ fn lines_received(
       while test_peers.read_line(edit input) is some(line) { received.push(line.utf8_lossy()) }
       if event.kind is :ended { [Step { action: :close }] } else { react(event, ends_line) }
     },
-    () => tasks.all(() => forward_slowly(lines), () => deliver(peer)).1,
+    () => tasks.all(() => forward_slowly(lines), () => deliver(address)).1,
   )
   expect outcome.result == 0
   expect outcome.unfinished_steps.is_empty()
@@ -41,8 +112,6 @@ fn forward_slowly(lines: [Text]) {
 
   close_backlog()
 }
-
-const three: List<Text> = ["one", "two", "three"]
 
 test "lines wait for a pipeline that's down" {
   expect lines_received(three, Server { port: 9000, opens_at_ms: 600_000 }, (_, _) => []) == three
@@ -93,18 +162,17 @@ test "a line whose write is broken off is sent again, whole" {
 test "a pipeline that won't read until its replies are read still gets every line" {
   // By the time that it replies, the collector is either idle, or waiting for room to write.
   lines = List.filled_by(each(1, 100), i => "{i}".pad_end(4000, 'x'))
-  listener = net.listen("127.0.0.1", 9000)
-  peer = settings.parse_peer("127.0.0.1:9000") else panic("that's an address")
-  for line in lines { expect forward(line, :original) }
+  listener = listen()
+  fill_backlog(lines)
 
   (unsent, received) =
-    tasks.all(() => deliver(peer), () => read_after_replying(listener, lines.size))
+    tasks.all(() => deliver(address), () => read_after_replying(listener, lines.size))
   expect unsent == 0
   expect received == lines
 }
 
 fn read_after_replying(listener: net.Conn, count: Int) -> List<Text> {
-  :ok(connection) = listener.next_client() else panic("the collector didn't connect")
+  connection = accept(listener)
   _ = tasks.sleep(1s)
   replies = "ok\n".repeat(100_000)  // more than the simulated connection buffers
   expect net.write_counted(connection, replies, 1m).1 == replies.size
@@ -118,34 +186,45 @@ fn read_after_replying(listener: net.Conn, count: Int) -> List<Text> {
   lines
 }
 
-// Replies to each line and then works on it for `work`, as a plain server would. It stops at the
-// end of the stream, or when a reply can't be sent. Returns the lines that it read.
-fn read_and_reply(listener: net.Conn, work: Duration) -> List<Text> {
-  :ok(connection) = tasks.limit_waits(1m, () => listener.next_client()) else return []
-  var reader = streams.LineReader.new(system.no_limit), lines = List<Text>()
-  {
-    while connection.next_line(edit reader) {
-      lines.push(reader.line().utf8_lossy())
-      connection.add("ok\n")
-      _ = tasks.sleep(work)
-    }
-  } catch _ {}
+test "while several tasks overfill the backlog, the lines that it takes arrive once, in order"
+    with Backlog = backlog.Queue.new(2) {
+  listener = listen()
+  (_, unsent, received) = simulate(
+    only: [],
+    () => tasks.all(
+      () => {
+        tasks.map_index(3, offer_in_turn)
+        close_backlog()
+      },
+      () => deliver(address),
+      () => read_and_reply(listener, 0s),
+    ),
+  )
 
-  lines
+  taken =
+    Backlog.offer.calls.filter(call => call.result == true).map(call => copy call.args.line.value)
+  expect unsent == 0
+  expect received.map(line => "{line}\n") == taken
+  expect taken.size == 3 * 8 and Backlog.offer returned false
 }
 
-// Stops with `lines` in the backlog, and allows 4 seconds as main does. Returns how many lines were
-// called unsent, and those that `pipeline` read.
-fn shut_down_with(
-  lines: [Text],
-  pipeline: concurrent fn(net.Conn) -> List<Text>,
-) -> (Int, List<Text>) {
-  listener = net.listen("127.0.0.1", 9000)
-  peer = settings.parse_peer("127.0.0.1:9000") else panic("that's an address")
-  for line in lines { expect forward(line, :original) }
-  close_backlog()
-  tasks.all(() => tasks.limit_waits(4s, () => deliver(peer)), () => pipeline(listener))
+// Sends each line again until it's taken, so it meets the backlog both full and emptying.
+fn offer_in_turn(station: Int) {
+  for i in 0..8 {
+    kind: Kind = if (station + i) % 2 == 0 { :original } else { :correction }
+    while not forward("{station}-{i}", kind) { _ = tasks.sleep(100ms) }
+  }
 }
+
+test "the line that an earlier run was sending goes ahead of the backlog" {
+  listener = listen_with_final_backlog(["two", "three"])
+  (unsent, received) =
+    tasks.all(() => deliver(address, Frozen.of("one\n")), () => read_and_reply(listener, 0s))
+  expect unsent == 0
+  expect received == three
+}
+
+// Shutdowns
 
 test "a pipeline that replies, and is 2 seconds behind at shutdown, gets every line" {
   lines = List.filled_by(20, i => "{i}")
@@ -154,8 +233,6 @@ test "a pipeline that replies, and is 2 seconds behind at shutdown, gets every l
   expect received == lines
 }
 
-type LineCount = Int where 1 <= it <= 60
-type LineSize = Int where 2 <= it <= 4096
 type WorkMs = Int where 0 <= it <= 300
 
 test "a shutdown loses no line that the pipeline had time for, and none in silence" (
@@ -176,7 +253,7 @@ type Ending = stalls | closes | resets
 // Reads `count` lines, and a second later ends as it's told. Then it reads all that it still can,
 // on that connection or the next. Returns the whole lines that it read.
 fn read_and_break_off(listener: net.Conn, count: Int, size: Int, ending: Ending) -> List<Text> {
-  :ok(first) = listener.next_client() else panic("the collector didn't connect")
+  first = accept(listener)
   var input = List<u8>()
   wanted = count * (size + 1)
   while input.size < wanted and Net.read(first, edit input, wanted - input.size) is :ok(_) {}
@@ -222,16 +299,7 @@ test "however the pipeline breaks off, no line is repeated, and none is lost in 
   if ending is :stalls { expect (count - read_first - unsent) * (size + 1) <= 32_768 }
 }
 
-type Rebuff = close | reset | read_and_close
-
-// Plays a proxy whose server is down. It takes a connection, and ends it after `delay`.
-fn turn_away(listener: net.Conn, rebuff: Rebuff, delay: Duration) {
-  :ok(connection) = tasks.limit_waits(1m, () => listener.next_client()) else return
-  _ = tasks.sleep(delay)
-  var input = List<u8>()
-  if rebuff is :read_and_close { _ = Net.read_some(connection, edit input, 65_536) }
-  if rebuff is :reset { net.reset(connection) } else { Net.close(connection) }
-}
+// A proxy that hangs up
 
 test "the backlog waits while a proxy in front of the pipeline hangs up on it" {
   (unsent, received) = shut_down_with(three, listener => {
@@ -250,13 +318,10 @@ test "no line is lost to connections that end within half a second, however they
   count: LineCount,
 ) {
   lines = List.filled_by(count, i => "{i}")
-  listener = net.listen("127.0.0.1", 9000)
-  peer = settings.parse_peer("127.0.0.1:9000") else panic("that's an address")
-  for line in lines { expect forward(line, :original) }
-  close_backlog()
+  listener = listen_with_final_backlog(lines)
 
   (unsent, received) = tasks.all(
-    () => deliver(peer),
+    () => deliver(address),
     () => {
       for (rebuff, ms) in rebuffs { turn_away(listener, rebuff, 1ms * ms) }
       read_and_reply(listener, 0s)
@@ -266,47 +331,7 @@ test "no line is lost to connections that end within half a second, however they
   expect received == lines
 }
 
-test "while several tasks overfill the backlog, the lines that it takes arrive once, in order"
-    with Backlog = backlog.Queue.new(2) {
-  listener = net.listen("127.0.0.1", 9000)
-  peer = settings.parse_peer("127.0.0.1:9000") else panic("that's an address")
-  (_, unsent, received) = simulate(
-    only: [],
-    () => tasks.all(
-      () => {
-        tasks.map_index(3, offer_in_turn)
-        close_backlog()
-      },
-      () => deliver(peer),
-      () => read_and_reply(listener, 0s),
-    ),
-  )
-
-  taken =
-    Backlog.offer.calls.filter(call => call.result == true).map(call => copy call.args.line.value)
-  expect unsent == 0
-  expect received.map(line => "{line}\n") == taken
-  expect taken.size == 3 * 8 and Backlog.offer returned false
-}
-
-// Sends each line again until it's taken, so it meets the backlog both full and emptying.
-fn offer_in_turn(station: Int) {
-  for i in 0..8 {
-    kind: Kind = if (station + i) % 2 == 0 { :original } else { :correction }
-    while not forward("{station}-{i}", kind) { _ = tasks.sleep(100ms) }
-  }
-}
-
-test "the line that an earlier run was sending goes ahead of the backlog" {
-  listener = net.listen("127.0.0.1", 9000)
-  peer = settings.parse_peer("127.0.0.1:9000") else panic("that's an address")
-  for line in ["two", "three"] { expect forward(line, :original) }
-  close_backlog()
-  (unsent, received) =
-    tasks.all(() => deliver(peer, Frozen.of("one\n")), () => read_and_reply(listener, 0s))
-  expect unsent == 0
-  expect received == three
-}
+// Waiting for the disk
 
 // Plays a disk that takes a second to save each batch. Returns how many lines each one cleared.
 fn save_slowly() -> List<Int> {
@@ -322,12 +347,9 @@ fn save_slowly() -> List<Int> {
 
 test "lines that were cleared for a connection that has ended meanwhile go to the next"
     with Journal = journal.Ledger.new(0) {
-  listener = net.listen("127.0.0.1", 9000)
-  peer = settings.parse_peer("127.0.0.1:9000") else panic("that's an address")
-  for line in three { expect forward(line, :original) }
-  close_backlog()
+  listener = listen_with_final_backlog(three)
 
-  (unsent, cleared, received) = tasks.all(() => deliver(peer), save_slowly, () => {
+  (unsent, cleared, received) = tasks.all(() => deliver(address), save_slowly, () => {
     turn_away(listener, each(:close, :reset), 1800ms)
     read_and_reply(listener, 0s)
   })
@@ -337,27 +359,15 @@ test "lines that were cleared for a connection that has ended meanwhile go to th
   expect cleared[..2] == [0, 3]
 }
 
-// Plays a disk that's never idle, as when reports keep arriving.
-fn save_steadily(sync_time: Duration) {
-  loop {
-    _ = Journal.take_batch()
-    if tasks.sleep(sync_time) is not :woke { return }
-    Journal.confirm()
-  }
-}
-
 // Sends lines that are too long for a connection's buffers, so that each write has to wait. The
 // pipeline resets a connection after each of `lifetimes`, and reads the next after `read_delay`.
 fn check_slow_delivery(sync_time: Duration, lifetimes: [Duration], read_delay: Duration) {
-  listener = net.listen("127.0.0.1", 9000)
-  peer = settings.parse_peer("127.0.0.1:9000") else panic("that's an address")
   lines = three.map(line => line.pad_end(70_000, 'x'))
-  for line in lines { expect forward(line, :original) }
-  close_backlog()
+  listener = listen_with_final_backlog(lines)
 
   (unsent, received) = tasks.cancel_when(
     () => tasks.all(
-      () => deliver(peer),
+      () => deliver(address),
       () => {
         for lifetime in lifetimes { turn_away(listener, :reset, lifetime) }
         _ = tasks.sleep(read_delay)
@@ -386,11 +396,13 @@ test "however slow the disk and the writes, and whenever connections end, each l
   check_slow_delivery(100ms * sync_time, lifetimes.map(each => 100ms * each), 100ms * read_delay)
 }
 
+// Silence
+
 // Connects, and fills the 32 KB that the simulated pipeline's machine takes. From then on, it
 // acknowledges just as many bytes as the pipeline reads.
 fn accept_and_fill(listener: net.Conn) -> net.Conn {
   expect forward("x".repeat(32_767), :original)
-  :ok(connection) = listener.next_client() else panic("the collector didn't connect")
+  connection = accept(listener)
   _ = tasks.sleep(1s)
   connection
 }
@@ -443,11 +455,10 @@ test "lines are held back just while nothing has been acknowledged for 2 seconds
   beats: Beats,
   has_state: Bool,
 ) {
-  listener = net.listen("127.0.0.1", 9000)
-  peer = settings.parse_peer("127.0.0.1:9000") else panic("that's an address")
+  listener = listen()
   with Journal = if has_state { journal.Ledger.new(0) } else { journal.Ledger.off() } {
     (unsent, _) = tasks.cancel_when(
-      () => tasks.all(() => deliver(peer), () => play_beats(listener, beats)),
+      () => tasks.all(() => deliver(address), () => play_beats(listener, beats)),
       () => save_steadily(20ms),
     )
     expect unsent == 0
