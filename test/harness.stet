@@ -48,25 +48,26 @@ pub fn Lines.close(self) { Net.close(@stream) }
 
 pub type Collector { child: exec.Child, radio: net.Socket, pub output: Lines, log_lines: Lines? }
 
-// Returns once it's listening. `log` is where its standard error goes, and `under` is a command
-// that's to run it.
+// Returns once it's listening. `log` is where its standard error goes, `under` is a command that's
+// to run it, and `listen_port` is for the stations if that isn't to be `port`.
 pub fn Collector.start(
   port: net.Port,
   options: [Text] = [],
   log: exec.Stdio = :pipe,
   under: [Text] = [],
+  listen_port: net.Port? = none,
 ) -> Collector {
   program = Env.get("PROGRAM") else panic("PROGRAM isn't set")
-  address = "127.0.0.1:{port}"
-  usual: List<Text> = ["{program}", "--listen", address, "--forward", address]
+  (listen, forward) = ("127.0.0.1:{listen_port else port}", "127.0.0.1:{port}")
+  usual: List<Text> = ["{program}", "--listen", listen, "--forward", forward]
   words = under + usual + options
   command = exec.any_program(words[0], words[1..])
   :started(child) = exec.start(command, exec.Start { output: :pipe, error: log })
     else panic("the collector didn't start")
   var output = Lines.new(Exec.stream(child, :output) else panic("its output is a pipe"))
-  _ = output.expect_next("listening on ")
 
-  :ok(radio) = Udp.connect("127.0.0.1", port) else panic("there's no UDP socket")
+  number = output.expect_next("listening on 127.0.0.1:").to_int() else panic("it named no port")
+  :ok(radio) = Udp.connect("127.0.0.1", net.Port(number)) else panic("there's no UDP socket")
   log_lines = Exec.stream(child, :error).map(stream => Lines.new(stream))
   Collector { child, radio, output, log_lines }
 }

@@ -5,8 +5,8 @@ import server/scenarios { checkpoint, send_sigterm, wait }
 import ../main
 import ./steps {
   arguments, close_pipeline, correction, final_totals, forwarded, original, restart,
-  send_100ms_apart, send_from, start_collector, start_pipeline, totals, try_send_and_wait_1s,
-  with_state,
+  send_100ms_apart, send_from, start_collector, start_pipeline, three_reports, totals,
+  try_send_and_wait_1s, with_state,
 }
 
 with scenarios
@@ -30,6 +30,23 @@ test "a crash keeps the reports that have waited for a second" {
     expect forwarded() == []
     expect final_totals() == totals(duplicates: 2, superseded: 1)
     expect restart() == ["info: restored ring=2 backlog=0"]
+  })
+}
+
+test "a kill during a shutdown counts as a crash, and keeps the waiting reports" {
+  // A scene can't kill its own server while `send_sigterm` waits for it, so this is a command.
+  scenarios.run(main.main, autostart: false, () => {
+    collector = scenarios.start_command(arguments(["--state", "state"]).join(" "))
+    wait(100ms)
+    send_100ms_apart(three_reports)
+    wait(1500ms)
+    collector.signal(:term)
+    expect collector.wait_for_exit(2s) is none
+    collector.signal(:kill)
+
+    expect restart() == [unclean_stop, "info: restored ring=3 backlog=3"]
+    start_pipeline()
+    expect forwarded() == three_reports
   })
 }
 

@@ -72,6 +72,18 @@ test "a folder that can't be written is refused, and loses nothing" {
   })
 }
 
+test "a plain file is refused, and left as it was" {
+  with_state(() => {
+    scenarios.write_file("plain", "mine")
+    set_mode("plain", 0o644)
+    run = scenarios.run_command("--listen 127.0.0.1:8091 --forward 127.0.0.1:9000 --state plain")
+    expect run.stderr.lines() is [line]
+      and line.starts_with("error: the state folder can't be read or written")
+    expect run.stdout == "" and run.exit_code == 1
+    expect scenarios.read_file("plain") == "mine" and mode_of("plain") == 0o644
+  })
+}
+
 test "a folder that's restored with looser modes has the collector's files made private" {
   with_state(() => {
     start_pipeline()

@@ -1,8 +1,9 @@
 // What waits in the backlog while the pipeline is down, and what finds no room there.
-import server/scenarios { checkpoint, wait, write_bytes }
+import tasks
+import server/scenarios { checkpoint, send_sigterm, wait, write_bytes }
 import ./steps {
   SmallBacklog, close_pipeline, correction, final_totals, forwarded, gatwick, heathrow, original,
-  send_100ms_apart, send_from, start_pipeline, totals, with_collector,
+  send_100ms_apart, send_from, stansted, start_pipeline, totals, with_collector,
 }
 
 with scenarios
@@ -17,7 +18,6 @@ test "reports wait for the pipeline, as far as the backlog has room" {
     since = checkpoint()
     send_from("a", heathrow)  // This one is being sent, so it has left the backlog.
     send_from("b", "{gatwick}\r\n")
-    stansted = "OBS EGSS 2027-03-01T08:50:00Z temp=6"
     send_from("c", stansted)
     expect since.was_logged("the pipeline is unreachable")
     expect since.was_logged("the backlog is full")
@@ -28,6 +28,28 @@ test "reports wait for the pipeline, as far as the backlog has room" {
     // The dropped report wasn't remembered, so its next copy gets through.
     send_from("c", stansted)
     expect forwarded() == [stansted]
+  })
+}
+
+test "an outage is logged once when it begins, and once when it ends" {
+  with_collector(() => {
+    since = checkpoint()
+    send_100ms_apart([heathrow, gatwick])
+    wait(10s)
+    start_pipeline()
+    expect forwarded() == [heathrow, gatwick]
+    _ = tasks.all(
+      () => send_sigterm(),
+      () => {
+        wait(100ms)
+        close_pipeline()
+      },
+    )
+
+    [began, ended, last_line] = since.log_lines() else panic("the log doesn't have three lines")
+    expect began.starts_with("warn: the pipeline is unreachable error=")
+    expect ended == "info: the pipeline is reachable again"
+    expect last_line == "info: totals {totals(forwarded: 2)}" and since.exit_codes() == [0]
   })
 }
 

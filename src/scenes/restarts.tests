@@ -1,10 +1,14 @@
 // What --state carries over a stop.
+import bytes
+import net
 import tasks
 import server/scenarios { checkpoint, send_sigterm, wait }
+import server/wal
+import ../image { Batch }
 import ./steps {
   SmallBacklog, close_pipeline, correction, final_totals, forwarded, keep_four, original, restart,
-  send_100ms_apart, send_and_break_socket, send_from, start_pipeline, totals, try_send_and_wait_1s,
-  with_state,
+  send_100ms_apart, send_and_break_socket, send_from, start_pipeline, three_reports, totals,
+  try_send_and_wait_1s, with_state,
 }
 
 with scenarios
@@ -26,6 +30,47 @@ test "after a restart with --state, copies are still absorbed" {
     send_100ms_apart([correction("B")])
     expect forwarded() == [correction("B")]
     expect final_totals() == totals(forwarded: 1, corrections: 1, duplicates: 2, superseded: 1)
+  })
+}
+
+test "after a restart, a report is known however its time and its line ending are written" {
+  with_state(() => {
+    start_pipeline()
+    lines: List<Text> = [original("A"), "COR A 2027-01-06T08:50:00+01:00 temp=7.5"]
+    send_100ms_apart(lines)
+    expect forwarded() == lines
+    send_sigterm()
+    close_pipeline()
+
+    expect restart() == ["info: restored ring=1 backlog=0"]
+    start_pipeline()
+    send_100ms_apart([original("A"), "COR A 2027-01-06T07:50:00.000Z temp=7.5\r\n"])
+    expect forwarded() == []
+    expect final_totals() == totals(duplicates: 1, superseded: 1)
+  })
+}
+
+// Starts and stops the collector on the folder, and returns the last key that was saved there.
+fn key_after_a_run(folder: Str) -> [u8; 16] {
+  _ = restart(folder: folder)
+  send_sigterm()
+  var key: [u8; 16]? = none
+  wal.read("./{folder}", "state", record => {
+    batch = bytes.try_decode<Batch>(record) else return false
+    if batch.start is some(start) { key = start.key }
+    true
+  }) catch _ {
+    panic("the folder couldn't be read")
+  }
+
+  key else panic("no key was saved")
+}
+
+test "each folder has its own key, and keeps it" {
+  with_state(() => {
+    keys = ["one", "other"].map(key_after_a_run)
+    expect keys[0] != keys[1]
+    expect ["one", "other"].map(key_after_a_run) == keys
   })
 }
 
@@ -72,6 +117,23 @@ test "a smaller ring keeps the latest observations" {
     send_100ms_apart([a, c, b])
     expect forwarded() == [b]
     expect final_totals() == totals(forwarded: 1, duplicates: 2)
+  })
+}
+
+test "a start that can't listen loses nothing, and isn't a crash" {
+  with_state(() => {
+    send_100ms_apart(three_reports)
+    send_sigterm()
+
+    since = checkpoint()
+    rival = net.listen_udp("127.0.0.1", 8090) catch _ { panic("the port isn't free") }
+    expect restart(["--capacity", "1"]) is [line] and line.contains("can't listen")
+    expect since.exit_codes() == [1]
+    Udp.close(rival)
+
+    start_pipeline()
+    expect restart() == ["info: restored ring=3 backlog=3"]
+    expect forwarded() == three_reports
   })
 }
 

@@ -8,6 +8,8 @@ import ../main
 pub const heathrow = "OBS EGLL 2027-03-01T08:50:00Z temp=7.5"
 pub const gatwick = "OBS EGKK 2027-03-01T08:50:00Z temp=7.5"
 pub const corrected = "COR EGLL 2027-03-01T08:50:00Z temp=5.7"
+pub const stansted = "OBS EGSS 2027-03-01T08:50:00Z temp=6"
+pub const three_reports: List<Text> = [heathrow, gatwick, stansted]
 
 pub fn original(station: Str) -> Text { "OBS {station} 2027-01-06T07:50:00Z temp=75" }
 pub fn correction(station: Str) -> Text { "COR {station} 2027-01-06T07:50:00Z temp=7.5" }
