@@ -29,7 +29,7 @@ pub shared port Journal = Ledger {
   note_line,
   ask_to_send,
   note_sent,
-  take_back,
+  suspend_delivery,
   close,
   has_changes,
   is_urgent,
@@ -43,9 +43,9 @@ pub shared port Journal = Ledger {
 default Journal = Ledger.off()
 
 type Delivery =
-  | unconnected  // It has no connection that it may write to.
-  | asking       // It has a connection, and a line to write.
-  | sending      // It has been told that it may write a line on that connection.
+  | suspended  // It has no connection, or a silent one, or the run has ended.
+  | asking     // It has a connection that it may write to, and a line to write.
+  | sending    // It has been told that it may write a line on that connection.
 
 // Its counts are of lines that haven't been sent, from the front of the backlog.
 pub type Ledger {
@@ -55,7 +55,7 @@ pub type Ledger {
   saving: Size = 0,    // in the batch that's on its way there
   promised: Size = 0,  // cleared by the latest batch, which may still be on its way
   cleared: Size = 0,   // cleared whether or not that batch arrives
-  delivery: Delivery = :unconnected,
+  delivery: Delivery = :suspended,
   was_failure: Bool = false,
 }
   // A line that may be sent is on the disk, and a crash loses no more than 100.
@@ -67,14 +67,14 @@ pub type Ledger {
   claim every method { @is_on == old @is_on }
 
   // A write takes time. Whatever is saved meanwhile, its line stays cleared.
-  claim every method except [note_sent, take_back, close] {
+  claim every method except [note_sent, suspend_delivery, close] {
     if (old self).keeps_next_cleared() { @keeps_next_cleared() }
   }
 
   // No line goes uncounted.
   claim every method except [note_line, note_sent] { @unsent() == (old self).unsent() }
 
-spec fn Ledger.keeps_next_cleared(self) -> Bool { @cleared > 0 and @delivery is not :unconnected }
+spec fn Ledger.keeps_next_cleared(self) -> Bool { @cleared > 0 and @delivery is not :suspended }
 
 // Without --state, nothing is noted and no line has to wait.
 pub fn Ledger.off() -> Ledger { Ledger { is_on: false } }
@@ -122,26 +122,26 @@ pub fn Ledger.note_sent(edit self) {
   @next.sent += 1
 }
 
-// The connection has ended or gone silent, so the lines that were cleared for it have to survive a
-// crash again.
-pub fn Ledger.take_back(edit self) {
-  claim @delivery is :unconnected
+// The connection has ended or gone silent. The next batch takes back the lines that were cleared
+// for it, so that they survive a crash again. `ask_to_send` ends the suspension.
+pub fn Ledger.suspend_delivery(edit self) {
+  claim @delivery is :suspended
 
-  @delivery = :unconnected
+  @delivery = :suspended
   changed.wake_all()
 }
 
 // Makes the next batch the last.
 pub fn Ledger.close(edit self) {
   @next.has_stopped = true
-  @take_back()
+  @suspend_delivery()
 }
 
 pub fn Ledger.has_changes(self) -> Bool { not @next.queued.is_empty() or @is_urgent() }
 
 pub fn Ledger.is_urgent(self) -> Bool {
   @next.has_stopped or @next.queued.size >= full_batch_size or match @delivery {
-    :unconnected => @promised > 0
+    :suspended => @promised > 0
     :asking => @cleared == 0
     :sending => false
   }
@@ -153,10 +153,10 @@ pub fn Ledger.take_batch(edit self) -> Batch {
   claim result.cleared == @promised and result.sent == old @next.sent
   claim result.remembered == old @next.remembered and result.queued == old @next.queued
   claim @next == Batch {}
-  claim if old @delivery is :unconnected { result.cleared == 0 }
+  claim if old @delivery is :suspended { result.cleared == 0 }
 
   @promised = match @delivery {
-    :unconnected => 0
+    :suspended => 0
     :asking => min(@saved, max_cleared)
     :sending => @promised
   }

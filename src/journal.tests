@@ -34,7 +34,7 @@ fn Rig.run(edit self, step: Step) {
     :begin_write => if @sent < @queued and not @is_writing { @is_writing = @ledger.ask_to_send() }
     :disconnect => {
       @is_writing = false
-      @ledger.take_back()
+      @ledger.suspend_delivery()
     }
     :begin_save => if @on_its_way is none and @ledger.has_changes() {
       @on_its_way = @ledger.take_batch()

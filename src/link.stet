@@ -22,9 +22,9 @@ pub type Link {
   socket: net.Conn,
   written_size: Size = 0,
   line_ends: Deque<Int> = Deque(),  // `written_size` after each line that may be in transit
-  heard_size: Int = 0,              // how much had been acknowledged when `is_silent` last looked
-  heard_at: MonotonicTime,          // when it last saw that grow, or saw no line in transit
-  has_warned: Bool = false,         // of the silence since then
+  heard_size: Int = 0,  // how much had been acknowledged when `watch_for_silence` last looked
+  heard_at: MonotonicTime,  // when it last saw that grow, or saw no line in transit
+  pub readonly is_silent: Bool = false,  // whether that was `max_silence` or more before it looked
 }
 
 pub fn Link.open(peer: settings.Peer) -> Link {
@@ -50,27 +50,23 @@ pub fn Link.write_line(edit self, line: Str) {
 
     is_only_stalled = ending is :timed_out and not tasks.is_canceled() and not @has_ended()
     if not is_only_stalled { fail error.other("the connection broke") }
-    _ = @is_silent()
+    @watch_for_silence()
   }
 
   @line_ends.push_back(@written_size)
 }
 
-// Returns whether nothing has been acknowledged for `max_silence`, with a line in transit, and
-// warns when that begins. Nothing else watches, so ask before each line and during each wait.
-pub fn Link.is_silent(edit self) -> Bool {
+// Brings `is_silent` up to date, and warns when a silence begins. Nothing runs in the background,
+// so call this before each line and during each wait.
+pub fn Link.watch_for_silence(edit self) {
   now = Clock.monotonic()
   acknowledged_size = @forget_acknowledged()
-  if acknowledged_size > @heard_size or @line_ends.is_empty() {
-    @heard_at = now
-    @has_warned = false
-  }
-
+  if acknowledged_size > @heard_size or @line_ends.is_empty() { @heard_at = now }
   @heard_size = acknowledged_size
-  if now - @heard_at < max_silence { return false }
-  if not @has_warned { logging.warn("the pipeline isn't acknowledging reports") }
-  @has_warned = true
-  true
+
+  was_silent = @is_silent
+  @is_silent = now - @heard_at >= max_silence
+  if @is_silent and not was_silent { logging.warn("the pipeline isn't acknowledging reports") }
 }
 
 pub fn Link.lines_in_transit(edit self) -> Int {
@@ -114,7 +110,7 @@ pub fn Link.hang_up(edit self) {
     Net.shutdown(@socket)
     while not tasks.is_canceled()
         and tasks.limit_waits(discard_interval, () => @discard_input()) is :ok(_) | :timed_out {
-      _ = @is_silent()
+      @watch_for_silence()
     }
   }
 

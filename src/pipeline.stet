@@ -61,7 +61,7 @@ fn next_line(edit connection: Link?) -> Frozen<Text>? {
     if Backlog.take_first() is some(line) { return line }
     if Backlog.is_closed() { return none }
     drop_if_ended(edit connection)
-    _ = is_silent(edit connection)
+    if edit connection is some(open) { open.watch_for_silence() }
   }
 }
 
@@ -93,24 +93,15 @@ fn send_with_retries(edit connection: Link?, peer: settings.Peer, line: Str) -> 
 // If this fails, the line's ending wasn't sent, so sending the line again doesn't repeat it.
 fn send(edit connection: Link?, peer: settings.Peer, line: Str) {
   claim before Link.write_line(_, _) { last Journal.ask_to_send returned true }
-  claim before Link.write_line(_, _) { last Link.is_silent returned false }
+  claim before Link.write_line(open, _) { Link.watch_for_silence called and not open.is_silent }
   claim Link.write_line.calls.size <= 1
   claim (Journal.note_sent called) == (Link.write_line returned _)
 
+  // While the disk clears the line, the connection may end or go silent.
   loop {
-    // A write to a connection that the pipeline has closed would succeed, and the line be lost.
-    drop_if_ended(edit connection)
-    if connection is none { connection = Link.open(peer) }
-    if is_silent(edit connection) {
-      Journal.take_back()
-      _ = tasks.sleep(discard_interval)
-      if tasks.is_canceled() { fail error.other("the pipeline stayed silent") }
-      continue
-    }
-
+    wait_for_live_link(edit connection, peer)
     if Journal.ask_to_send() { break }
-    _ = journal.confirmed.wait_until(discard_interval, () => Journal.ask_to_send())
-    if must_give_up() { fail error.other("the line wasn't cleared") }
+    wait_for_disk()
   }
 
   edit open = connection else panic("it has just connected")
@@ -118,9 +109,30 @@ fn send(edit connection: Link?, peer: settings.Peer, line: Str) {
   Journal.note_sent()
 }
 
-fn is_silent(edit connection: Link?) -> Bool {
-  edit open = connection else return false
-  open.is_silent()
+// Returns once there's a connection that has neither ended nor gone silent.
+fn wait_for_live_link(edit connection: Link?, peer: settings.Peer) {
+  loop {
+    connect_if_needed(edit connection, peer)
+    edit open = connection else panic("it has just connected")
+    open.watch_for_silence()
+    if not open.is_silent { return }
+
+    Journal.suspend_delivery()
+    _ = tasks.sleep(discard_interval)
+    if tasks.is_canceled() { fail error.other("the pipeline stayed silent") }
+  }
+}
+
+// Returns once the line is cleared, or when it's time to look at the connection again.
+fn wait_for_disk() {
+  _ = journal.confirmed.wait_until(discard_interval, () => Journal.ask_to_send())
+  if must_give_up() { fail error.other("the line wasn't cleared") }
+}
+
+fn connect_if_needed(edit connection: Link?, peer: settings.Peer) {
+  // A write to a connection that the pipeline has closed would succeed, and the line be lost.
+  drop_if_ended(edit connection)
+  if connection is none { connection = Link.open(peer) }
 }
 
 fn drop_if_ended(edit connection: Link?) {
@@ -130,5 +142,5 @@ fn drop_if_ended(edit connection: Link?) {
 fn drop(edit connection: Link?) {
   if edit connection is some(open) { open.log_any_loss() }
   connection = none
-  Journal.take_back()
+  Journal.suspend_delivery()
 }
