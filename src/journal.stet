@@ -37,7 +37,8 @@ pub shared port Journal = Ledger {
   confirm,
   note_failure,
   has_failed,
-  unsent,
+  unwritten,
+  kept,
 }
 
 default Journal = Ledger.off()
@@ -72,7 +73,7 @@ pub type Ledger {
   }
 
   // No line goes uncounted.
-  claim every method except [note_line, note_sent] { @unsent() == (old self).unsent() }
+  claim every method except [note_line, note_sent] { @unwritten() == (old self).unwritten() }
 
 spec fn Ledger.keeps_next_cleared(self) -> Bool { @cleared > 0 and @delivery is not :suspended }
 
@@ -184,5 +185,10 @@ pub fn Ledger.note_failure(edit self) {
 
 pub fn Ledger.has_failed(self) -> Bool { @was_failure }
 
-// How many lines haven't been written in full.
-pub fn Ledger.unsent(self) -> Int { @saved + @saving + @next.queued.size }
+// How many lines haven't been written in full. A ledger that's off counts none.
+pub fn Ledger.unwritten(self) -> Int { @saved + @saving + @next.queued.size }
+
+// Once saving has ended, how many of those are sure to be there for the next start.
+pub fn Ledger.kept(self) -> Int {
+  if @was_failure { 0 } else { @unwritten() }
+}

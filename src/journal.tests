@@ -76,7 +76,7 @@ test "a crash at any step repeats no line, and loses at most the next 100" (step
   rig.run(:disconnect)
   rig.save_all()
   expect rig.restored(false) == List.filled_by(rig.queued - rig.sent, i => rig.sent + i)
-  expect rig.ledger.unsent() == rig.queued - rig.sent and not rig.ledger.has_changes()
+  expect rig.ledger.unwritten() == rig.queued - rig.sent and not rig.ledger.has_changes()
 }
 
 test "each wait for the disk lets 100 saved lines be sent" {

@@ -13,7 +13,7 @@ import serving
 import settings
 import tasks
 import ./backlog { Limit, Queue }
-import ./collector { Collector, MaxAge }
+import ./collector { Collector, MaxAge, Totals }
 import ./fingerprint { SecretKey }
 import ./journal { Journal, Ledger }
 import ./link
@@ -21,7 +21,7 @@ import ./losses
 import ./pipeline { Backlog }
 import ./ring { Capacity }
 import ./state
-import ./summary
+import ./summary { Summary }
 
 // No report gets past the collector's rules.
 claim never uses pipeline.forward except [Collector.receive]
@@ -101,26 +101,28 @@ fn wait_for_stop() {
   )
 }
 
-// Receives until it's told to stop, and then gives the backlog time to empty. Returns whether the
-// socket lasted, and how many datagrams had been lost there when it stopped receiving.
-fn collect(socket: net.Socket, edit collector: Collector) -> (Bool, Int) {
+// How the socket fared, up to when the collector stopped receiving.
+data Reception { has_failed: Bool, lost_datagrams: Int }
+
+// Receives until it's told to stop, and then gives the backlog time to empty.
+fn collect(socket: net.Socket, edit collector: Collector) -> Reception {
   // No failure of the socket passes for a clean stop.
-  claim result.0
-    == not (Udp.receive returned :closed | :malformed or Udp.receive_now returned :closed)
-  claim result.0 or logging.error called
+  claim result.has_failed
+    == (Udp.receive returned :closed | :malformed or Udp.receive_now returned :closed)
+  claim if result.has_failed { logging.error called }
 
   (was_told_to_stop, _, lost_earlier) = tasks.race(
     () => receive_datagrams(socket, edit collector),
     wait_for_stop,
     () => losses.watch(socket),
   )
-  has_stopped_cleanly = was_told_to_stop and empty_socket(socket, edit collector)
-  if not has_stopped_cleanly { logging.error("the socket failed") }
-  lost = losses.count(socket, lost_earlier)
+  has_failed = not (was_told_to_stop and empty_socket(socket, edit collector))
+  if has_failed { logging.error("the socket failed") }
+  lost_datagrams = losses.count(socket, lost_earlier)
 
   pipeline.close_backlog()
   _ = tasks.sleep(shutdown_timeout)  // This is canceled as soon as the backlog has been delivered.
-  (has_stopped_cleanly, lost)
+  Reception { has_failed, lost_datagrams }
 }
 
 // Returns once it's canceled. SIGHUP does no harm before or after that either, since a program that
@@ -135,11 +137,8 @@ fn log_hangups() {
   }
 }
 
-data Outcome {
-  has_stopped_cleanly: Bool,  // The socket lasted.
-  lost: Int,                  // datagrams that the system dropped at the socket
-  undelivered: Int,           // lines that weren't sent, or are still in transit
-}
+// `undelivered` counts the lines that are unwritten, or still in transit.
+data Outcome { reception: Reception, undelivered: Int }
 
 fn serve(
   socket: net.Socket,
@@ -149,26 +148,71 @@ fn serve(
 ) -> Outcome {
   port = LocalPort.of_socket(socket) else panic("an open UDP socket has a port")
   Console.line("listening on {options.listen.line_with_port(port)}")
-  ((has_stopped_cleanly, lost), undelivered, _) = tasks.race(
+  (reception, undelivered, _) = tasks.race(
     () => collect(socket, edit collector),
     () => pipeline.deliver(options.forward, first_line),
     log_hangups,
   )
-  Outcome { has_stopped_cleanly, lost, undelivered }
+  Outcome { reception, undelivered }
 }
 
-fn run_in_memory(options: Options) -> u8 {
-  socket = net.listen_udp(options.listen.host, options.listen.port)
-  var collector = Collector.new(SecretKey.random(), options.capacity, options.max_age)
-  with Backlog = Queue.new(options.backlog) {
-    Outcome { has_stopped_cleanly, lost, undelivered } = serve(socket, options, edit collector)
-    summary.publish(collector.totals, lost, undelivered)
-    if has_stopped_cleanly and undelivered == 0 { 0 } else { 1 }
+// What a run with --state has, beside its collector and its backlog.
+data Restored {
+  folder: state.Folder,
+  first_line: Frozen<Text>?,  // the one that the last run was sending
+  ring_size: Size,
+  backlog_size: Size,
+}
+
+// Returns none if the folder can't be written.
+fn serve_and_save(
+  socket: net.Socket,
+  options: Options,
+  edit collector: Collector,
+  take restored: Restored,
+) -> Outcome? {
+  Restored { folder, first_line, ring_size, backlog_size } = take restored
+  folder.save_during(() => {
+    logging.log(:info, "restored", numbers: [("ring", ring_size), ("backlog", backlog_size)])
+    serve(socket, options, edit collector, first_line)
+  })
+}
+
+// Call this once saving has ended. Without --state, the journal counts no lines, so all that are
+// undelivered are unsent.
+fn summarize(totals: Totals, outcome: Outcome) -> Summary {
+  Summary {
+    totals,
+    lost_datagrams: outcome.reception.lost_datagrams,
+    unsent: outcome.undelivered - Journal.unwritten(),
+    kept: Journal.kept(),
+    has_failed: outcome.reception.has_failed or Journal.has_failed(),
   }
 }
 
-// Nothing is saved until the backlog fits and the socket is open, so a refusal loses nothing.
-fn run_with_state(options: Options, path: Path) -> u8 {
+// Nothing is saved until the socket is open, so a start that can't listen loses nothing.
+fn run(
+  options: Options,
+  take collector: Collector,
+  take queue: Queue,
+  take restored: Restored? = none,
+) -> u8 {
+  socket = net.listen_udp(options.listen.host, options.listen.port)
+  ledger = if restored is some(saved) { Ledger.new(saved.backlog_size) } else { Ledger.off() }
+  with Backlog = take queue, Journal = take ledger {
+    outcome = match take restored {
+      some(saved) => serve_and_save(socket, options, edit collector, saved) else return 1
+      none => serve(socket, options, edit collector)
+    }
+
+    ending = summarize(collector.totals, outcome)
+    ending.publish()
+    ending.exit_code()
+  }
+}
+
+// Nothing is saved until the backlog fits, so a refusal loses nothing.
+fn restore_and_run(options: Options, path: Path) -> u8 {
   folder = state.open(path, options.capacity) else return 1
   var image = folder.restored()
   (ring_size, backlog_size) = (image.ring.size(), image.lines.size)
@@ -182,28 +226,15 @@ fn run_with_state(options: Options, path: Path) -> u8 {
     return 2
   }
 
-  socket = net.listen_udp(options.listen.host, options.listen.port)
-  var collector =
-    Collector.restore(SecretKey.from_saved(image.key), take image.ring, options.max_age)
-  with Backlog = take queue, Journal = Ledger.new(backlog_size) {
-    Outcome { has_stopped_cleanly, lost, undelivered } = folder.save_during(() => {
-      logging.log(:info, "restored", numbers: [("ring", ring_size), ("backlog", backlog_size)])
-      serve(socket, options, edit collector, first_line)
-    }) else return 1
-
-    in_transit = undelivered - Journal.unsent()
-    kept = if Journal.has_failed() { 0 } else { Journal.unsent() }
-    summary.publish(collector.totals, lost, in_transit, kept)
-    if has_stopped_cleanly and in_transit == 0 and not Journal.has_failed() { 0 } else { 1 }
-  }
+  collector = Collector.restore(SecretKey.from_saved(image.key), take image.ring, options.max_age)
+  run(options, collector, queue, Restored { folder, first_line, ring_size, backlog_size })
 }
 
 // The exit code is 2 for a bad option, and 1 for any other failure.
 fn main() -> u8 {
   options = cli.read<Options>("collector")
   _serving = serving.begin()
-  match options.state {
-    some(folder) => run_with_state(options, folder.path())
-    none => run_in_memory(options)
-  }
+  if options.state is some(folder) { return restore_and_run(options, folder.path()) }
+  collector = Collector.new(SecretKey.random(), options.capacity, options.max_age)
+  run(options, collector, Queue.new(options.backlog))
 }

@@ -31,23 +31,23 @@ pub fn forward(line: Str, kind: Kind) -> Bool {
 pub fn close_backlog() { Backlog.close() }
 
 // Sends the backlog's lines until it's closed and empty and the pipeline has hung up, or the task
-// is canceled, or saving fails. Returns how many lines weren't sent, or are still in transit.
+// is canceled, or saving fails. Returns how many lines are unwritten, or still in transit.
 // `first` is a line that an earlier run was sending, which goes ahead and takes no room.
 pub fn deliver(peer: settings.Peer, take first: Frozen<Text>? = none) -> Int {
-  var connection: Link? = none, unsent = 0
+  var connection: Link? = none, undelivered = 0
   while (first.take() else next_line(edit connection)) is some(line) {
     if not send_with_retries(edit connection, peer, line.value) {
-      unsent += 1
+      undelivered += 1
       break
     }
   }
 
   if edit connection is some(open) {
     open.hang_up()
-    unsent += open.lines_in_transit()
+    undelivered += open.lines_in_transit()
   }
 
-  unsent + Backlog.size()
+  undelivered + Backlog.size()
 }
 
 // Returns none once the backlog is closed and empty, or the task is canceled.

@@ -48,7 +48,7 @@ fn read_and_reply(listener: net.Conn, work: Duration) -> List<Text> {
 }
 
 // Stops with `lines` in the backlog, and allows 4 seconds as main does. Returns how many lines were
-// called unsent, and those that `pipeline` read.
+// left undelivered, and those that `pipeline` read.
 fn shut_down_with(
   lines: [Text],
   pipeline: concurrent fn(net.Conn) -> List<Text>,
@@ -165,9 +165,9 @@ test "a pipeline that won't read until its replies are read still gets every lin
   listener = listen()
   fill_backlog(lines)
 
-  (unsent, received) =
+  (undelivered, received) =
     tasks.all(() => deliver(address), () => read_after_replying(listener, lines.size))
-  expect unsent == 0
+  expect undelivered == 0
   expect received == lines
 }
 
@@ -189,7 +189,7 @@ fn read_after_replying(listener: net.Conn, count: Int) -> List<Text> {
 test "while several tasks overfill the backlog, the lines that it takes arrive once, in order"
     with Backlog = backlog.Queue.new(2) {
   listener = listen()
-  (_, unsent, received) = simulate(
+  (_, undelivered, received) = simulate(
     only: [],
     () => tasks.all(
       () => {
@@ -203,7 +203,7 @@ test "while several tasks overfill the backlog, the lines that it takes arrive o
 
   taken =
     Backlog.offer.calls.filter(call => call.result == true).map(call => copy call.args.line.value)
-  expect unsent == 0
+  expect undelivered == 0
   expect received.map(line => "{line}\n") == taken
   expect taken.size == 3 * 8 and Backlog.offer returned false
 }
@@ -218,9 +218,9 @@ fn offer_in_turn(station: Int) {
 
 test "the line that an earlier run was sending goes ahead of the backlog" {
   listener = listen_with_final_backlog(["two", "three"])
-  (unsent, received) =
+  (undelivered, received) =
     tasks.all(() => deliver(address, Frozen.of("one\n")), () => read_and_reply(listener, 0s))
-  expect unsent == 0
+  expect undelivered == 0
   expect received == three
 }
 
@@ -228,8 +228,8 @@ test "the line that an earlier run was sending goes ahead of the backlog" {
 
 test "a pipeline that replies, and is 2 seconds behind at shutdown, gets every line" {
   lines = List.filled_by(20, i => "{i}")
-  (unsent, received) = shut_down_with(lines, listener => read_and_reply(listener, 100ms))
-  expect unsent == 0
+  (undelivered, received) = shut_down_with(lines, listener => read_and_reply(listener, 100ms))
+  expect undelivered == 0
   expect received == lines
 }
 
@@ -241,8 +241,9 @@ test "a shutdown loses no line that the pipeline had time for, and none in silen
   work_ms: WorkMs,
 ) {
   lines = List.filled_by(count, i => "{i}".pad_end(size, 'x'))
-  (unsent, received) = shut_down_with(lines, listener => read_and_reply(listener, 1ms * work_ms))
-  is_quiet = unsent == 0 and Log.lines.is_empty()
+  (undelivered, received) =
+    shut_down_with(lines, listener => read_and_reply(listener, 1ms * work_ms))
+  is_quiet = undelivered == 0 and Log.lines.is_empty()
   expect received == lines[..received.size]
   if count * work_ms <= 3000 { expect received == lines and is_quiet }
   if is_quiet { expect received == lines }
@@ -282,10 +283,10 @@ test "however the pipeline breaks off, no line is repeated, and none is lost in 
 ) {
   lines = List.filled_by(count, i => "{i}".pad_end(size, 'x'))
   read_first = max(count - unread, 0)
-  (unsent, received) =
+  (undelivered, received) =
     shut_down_with(lines, listener => read_and_break_off(listener, read_first, size, ending))
   expect received == lines.filter(line => received.has(line))
-  expect unsent <= count - read_first
+  expect undelivered <= count - read_first
 
   warning = if ending is :stalls {
     "may not have read every report"
@@ -296,18 +297,20 @@ test "however the pipeline breaks off, no line is repeated, and none is lost in 
   expect Log.lines.any(line => line.contains(warning))
 
   // Only what the pipeline's own system has taken can't be counted. The simulated one holds 32 KB.
-  if ending is :stalls { expect (count - read_first - unsent) * (size + 1) <= 32_768 }
+  if ending is :stalls {
+    expect (count - read_first - undelivered) * (size + 1) <= 32_768
+  }
 }
 
 // A proxy that hangs up
 
 test "the backlog waits while a proxy in front of the pipeline hangs up on it" {
-  (unsent, received) = shut_down_with(three, listener => {
+  (undelivered, received) = shut_down_with(three, listener => {
     turn_away(listener, :close, 20ms)
     read_and_reply(listener, 0s)
   })
 
-  expect unsent == 0
+  expect undelivered == 0
   expect received == three
 }
 
@@ -320,14 +323,14 @@ test "no line is lost to connections that end within half a second, however they
   lines = List.filled_by(count, i => "{i}")
   listener = listen_with_final_backlog(lines)
 
-  (unsent, received) = tasks.all(
+  (undelivered, received) = tasks.all(
     () => deliver(address),
     () => {
       for (rebuff, ms) in rebuffs { turn_away(listener, rebuff, 1ms * ms) }
       read_and_reply(listener, 0s)
     },
   )
-  expect unsent == 0
+  expect undelivered == 0
   expect received == lines
 }
 
@@ -349,12 +352,12 @@ test "lines that were cleared for a connection that has ended meanwhile go to th
     with Journal = journal.Ledger.new(0) {
   listener = listen_with_final_backlog(three)
 
-  (unsent, cleared, received) = tasks.all(() => deliver(address), save_slowly, () => {
+  (undelivered, cleared, received) = tasks.all(() => deliver(address), save_slowly, () => {
     turn_away(listener, each(:close, :reset), 1800ms)
     read_and_reply(listener, 0s)
   })
 
-  expect unsent == 0 and Journal.unsent() == 0
+  expect undelivered == 0 and Journal.unwritten() == 0
   expect received == three
   expect cleared[..2] == [0, 3]
 }
@@ -365,7 +368,7 @@ fn check_slow_delivery(sync_time: Duration, lifetimes: [Duration], read_delay: D
   lines = three.map(line => line.pad_end(70_000, 'x'))
   listener = listen_with_final_backlog(lines)
 
-  (unsent, received) = tasks.cancel_when(
+  (undelivered, received) = tasks.cancel_when(
     () => tasks.all(
       () => deliver(address),
       () => {
@@ -376,7 +379,7 @@ fn check_slow_delivery(sync_time: Duration, lifetimes: [Duration], read_delay: D
     ),
     () => save_steadily(sync_time),
   )
-  expect unsent == 0 and Journal.unsent() == 0
+  expect undelivered == 0 and Journal.unwritten() == 0
   expect received == lines
 }
 
@@ -457,17 +460,17 @@ test "lines are held back just while nothing has been acknowledged for 2 seconds
 ) {
   listener = listen()
   with Journal = if has_state { journal.Ledger.new(0) } else { journal.Ledger.off() } {
-    (unsent, _) = tasks.cancel_when(
+    (undelivered, _) = tasks.cancel_when(
       () => tasks.all(() => deliver(address), () => play_beats(listener, beats)),
       () => save_steadily(20ms),
     )
-    expect unsent == 0
+    expect undelivered == 0
   }
 }
 
 test "a silence is also warned of while a write waits for room, and during a shutdown" {
   lines = List.filled_by(each(10, 100), i => "{i}".pad_end(4000, 'x'))
-  (unsent, received) = shut_down_with(lines, listener => {
+  (undelivered, received) = shut_down_with(lines, listener => {
     _ = tasks.sleep(2400ms)  // The first line was written after half a second.
     expect silence_warnings() == 0
     _ = tasks.sleep(600ms)
@@ -475,5 +478,5 @@ test "a silence is also warned of while a write waits for room, and during a shu
     read_and_reply(listener, 0s)
   })
 
-  expect unsent == 0 and received == lines and Log.lines.size == 1
+  expect undelivered == 0 and received == lines and Log.lines.size == 1
 }

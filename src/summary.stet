@@ -1,5 +1,6 @@
-// The log's last lines. A server's log drops lines while its reader is far behind, but these have
-// the only count of what the dropped ones said, so they take more care.
+// How a run ended: the log's last lines, and the exit code. A server's log drops lines while its
+// reader is far behind, but these have the only count of what the dropped ones said, so they take
+// more care.
 import io
 import logging
 import runtime
@@ -13,29 +14,40 @@ const catch_up_timeout = 5s
 const print_timeout = 500ms
 const poll_interval = 10ms
 
-// Logs the totals, how many datagrams were lost at the socket, and how many reports were left
-// unsent or kept. If they may not reach the log's reader, they go to standard output too.
-pub fn publish(totals: Totals, lost: Int, unsent: Int, kept: Int = 0) {
+pub data Summary {
+  totals: Totals,
+  lost_datagrams: Int,  // dropped by the system at the socket
+  unsent: Int,          // reports that the pipeline may never get
+  kept: Int,            // reports that are saved for the next start
+  has_failed: Bool,     // The socket failed, or saving did.
+}
+
+pub fn Summary.exit_code(self) -> u8 {
+  if @has_failed or @unsent != 0 { 1 } else { 0 }
+}
+
+// Logs the counts. If they may not reach the log's reader, they go to standard output too.
+pub fn Summary.publish(self) {
   deadline = Clock.monotonic() + catch_up_timeout
   _ = wait_for_log(deadline)
-  lost_before = runtime.read(:log_lost)
-  var counts = totals.by_name() + [("unsent", unsent)]
-  if kept > 0 {
-    logging.log(:info, "reports were kept for the next start", numbers: [("count", kept)])
-    counts.push(("kept", kept))
+  dropped_log_lines = runtime.read(:log_lost)
+  var counts = @totals.by_name() + [("unsent", @unsent)]
+  if @kept > 0 {
+    logging.log(:info, "reports were kept for the next start", numbers: [("count", @kept)])
+    counts.push(("kept", @kept))
   }
 
-  if lost > 0 {
-    losses.warn(lost)
-    counts.push(("lost", lost))
+  if @lost_datagrams > 0 {
+    losses.warn(@lost_datagrams)
+    counts.push(("lost", @lost_datagrams))
   }
 
-  if unsent > 0 {
-    logging.log(:error, "reports were left unsent", numbers: [("count", unsent)])
+  if @unsent > 0 {
+    logging.log(:error, "reports were left unsent", numbers: [("count", @unsent)])
   }
 
-  logging.log(:info, "totals", numbers: totals.by_name())
-  if not wait_for_log(deadline) or runtime.read(:log_lost) != lost_before { print(counts) }
+  logging.log(:info, "totals", numbers: @totals.by_name())
+  if not wait_for_log(deadline) or runtime.read(:log_lost) != dropped_log_lines { print(counts) }
 }
 
 // Returns whether the log has no lines waiting for its reader. It sleeps first, because a line that
