@@ -78,6 +78,11 @@ pub fn Image.apply(edit self, batch: Batch) -> Bool {
   @cleared <= @lines.size
 }
 
+// For a batch that this run made, and not one that was read from the disk.
+pub fn Image.apply_own(edit self, batch: Batch) {
+  if not @apply(batch) { panic("this run's own batches are in order") }
+}
+
 fn Image.drop_cleared(edit self, count: Size) {
   claim @lines.into_list() == (old @lines).into_list()[min(count, old @lines.size)..]
   claim @cleared == old @cleared - count and @is_running == old @is_running

@@ -20,6 +20,7 @@ import ./link
 import ./losses
 import ./pipeline { Backlog }
 import ./ring { Capacity }
+import ./saver
 import ./state
 import ./summary { Summary }
 
@@ -31,7 +32,7 @@ claim never uses link.Link.write_line except [pipeline.deliver]
 
 // Only the disk's word lets a line be sent.
 claim never uses link.Link.write_line except [pipeline.send]
-claim never uses Journal.confirm except [state.save_changes]
+claim never uses Journal.confirm except [saver.save_changes]
 
 // Nothing is sent to a station.
 claim never uses Udp.reply
@@ -172,7 +173,7 @@ fn serve_and_save(
   take restored: Restored,
 ) -> Outcome? {
   Restored { folder, first_line, ring_size, backlog_size } = take restored
-  folder.save_during(() => {
+  saver.save_during(folder, () => {
     logging.log(:info, "restored", numbers: [("ring", ring_size), ("backlog", backlog_size)])
     serve(socket, options, edit collector, first_line)
   })
