@@ -62,51 +62,45 @@ spec fn is_older_than(datagram: [u8], max_age: MaxAge?, now: Moment) -> Bool {
 }
 
 pub fn Collector.receive(edit self, datagram: [u8], sender: Str, now: Moment) {
-  // A malformed datagram is counted and logged, and never forwarded.
+  spec marked_kind = protocol.fields_of(datagram).kind
+  spec is_stale = marked_kind == "OBS" and is_older_than(datagram, old @max_age, now)
+
+  // Whether a datagram is malformed follows from its bytes. If so, it's logged and never forwarded.
   claim report.parse(datagram, now) called
-  claim @totals.malformed == old @totals.malformed + if report.parse failed _ { 1 } else { 0 }
+  claim (report.parse failed _) == not protocol.is_well_formed(datagram, now)
   claim after report.parse(_, _) failed _ { logging.log called and pipeline.forward never called }
 
-  // Whether it's malformed, and what's forwarded, follow from its bytes.
-  claim (report.parse failed _) == not protocol.is_well_formed(datagram, now)
-  claim before pipeline.forward(line, _) {
-    protocol.is_well_formed(datagram, now) and line == protocol.line_of(datagram)
-  }
-
-  // It's offered as a correction exactly when the station marked it as one.
-  claim before pipeline.forward(_, kind) {
-    (kind is :correction) == (protocol.fields_of(datagram).kind == "COR")
-  }
-
-  // A report is forwarded exactly when the ring holds neither it nor its correction, and it isn't
-  // stale. It's turned away exactly when its age is all that stands in its way.
-  spec is_stale =
-    protocol.fields_of(datagram).kind == "OBS" and is_older_than(datagram, old @max_age, now)
+  // A report is offered exactly when the ring holds neither it nor its correction, and it isn't
+  // stale.
   claim every report.parse(_, _) returned parsed {
     (pipeline.forward called)
       == (is_wanted(old @ring, (old self).entry_for(parsed)) and not is_stale)
   }
 
-  claim @max_age == old @max_age
+  // It's offered once, as the station wrote it, and as a correction exactly when it's marked as
+  // one.
+  claim pipeline.forward.calls.size <= 1
+  claim before pipeline.forward(line, kind) {
+    protocol.is_well_formed(datagram, now)
+      and line == protocol.line_of(datagram)
+      and (kind is :correction) == (marked_kind == "COR")
+  }
+
+  // It's turned away exactly when its age is all that stands in its way. It's then logged as a
+  // warning, and goes no further.
   claim @totals.stale
     == old @totals.stale + one_if(
       is_stale
         and any report.parse(_, _) returned parsed { is_wanted(old @ring, @entry_for(parsed)) }
     )
-
-  // What's turned away is logged as a warning, and goes no further.
   claim if @totals.stale != old @totals.stale {
     logging.log(level: :warn) called
       and pipeline.forward never called
       and identical(@ring, old @ring)
   }
 
-  claim pipeline.forward.calls.size <= 1
-  claim before pipeline.forward(line, _) {
-    last report.parse returned parsed and line == parsed.line
-  }
-
   // The ring remembers what the backlog took, and otherwise stays as it was.
+  claim pipeline.forward returned true or identical(@ring, old @ring)
   claim every report.parse(_, _) returned parsed {
     if pipeline.forward returned true {
       @ring.has_added(@entry_for(parsed), old @ring)
@@ -114,31 +108,30 @@ pub fn Collector.receive(edit self, datagram: [u8], sender: Str, now: Moment) {
     }
   }
 
-  claim pipeline.forward returned true or identical(@ring, old @ring)
-
   // What's saved is what the ring remembers.
   claim (Journal.note_entry called) == (pipeline.forward returned true)
   claim before Journal.note_entry(noted) {
     last report.parse returned parsed and noted == (old self).entry_for(parsed)
   }
 
-  // Under another key, no copy would match its entry.
-  claim identical(@key, old @key)
-
   // Only an original that's forwarded goes unlogged.
-  claim logging.log called
-    or (pipeline.forward returned true and protocol.fields_of(datagram).kind == "OBS")
+  claim logging.log called or (pipeline.forward returned true and marked_kind == "OBS")
 
-  // Each datagram is counted once, under what became of it.
+  // Each datagram is counted once, under what became of it. With the count of stale ones above,
+  // these leave just the superseded ones.
   claim @totals.datagrams() == (old @totals).datagrams() + 1
+  claim @totals.malformed == old @totals.malformed + one_if(report.parse failed _)
   claim @totals.forwarded == old @totals.forwarded + one_if(pipeline.forward returned true)
   claim @totals.dropped == old @totals.dropped + one_if(pipeline.forward returned false)
   claim @totals.corrections
-    == old @totals.corrections
-      + one_if(pipeline.forward returned true and protocol.fields_of(datagram).kind == "COR")
+    == old @totals.corrections + one_if(pipeline.forward returned true and marked_kind == "COR")
   claim @totals.duplicates
     == old @totals.duplicates
       + one_if(any report.parse(_, _) returned parsed { (old @ring).holds(@entry_for(parsed)) })
+
+  // No datagram changes the limit on age, or the key, without which no copy would match its entry.
+  claim @max_age == old @max_age
+  claim identical(@key, old @key)
 
   received = report.parse(datagram, now) catch reason {
     @totals.malformed += 1

@@ -17,7 +17,7 @@ test "it doesn't depend on how the time is written, or the line ending" {
   expect of(sample) == of("OBS EGLL 2027-01-07T08:50:00+01:00 temp=7.5\r\n")
 }
 
-test "each run has its own key" {
+test "two new keys give a report different fingerprints" {
   received = report.parse(sample, today)
   expect SecretKey.random().fingerprint(received) != SecretKey.random().fingerprint(received)
 }

@@ -43,8 +43,13 @@ pub spec fn Report.has_fields(self, fields: protocol.Fields) -> Bool {
 
 pub fn parse(datagram: [u8], now: Moment) -> Report fails Malformed {
   claim never panics
+
+  // It accepts just what protocol.stet defines, and finds the same fields.
   claim succeeds == protocol.is_well_formed(datagram, now)
   claim if succeeds { result.has_fields(protocol.fields_of(datagram)) }
+
+  // These use none of protocol.stet, so they'd catch a slip that it shared with the parser. The
+  // line is what was sent, it can't pass for two, and it can't stay in the ring for good.
   claim if succeeds {
     datagram.starts_with(result.line) and datagram.size - result.line.size <= 2
   }
