@@ -182,6 +182,8 @@ fn serve_and_save(
 // Call this once saving has ended. Without --state, the journal counts no lines, so all that are
 // undelivered are unsent.
 fn summarize(totals: Totals, outcome: Outcome) -> Summary {
+  require outcome.undelivered >= 0
+
   Summary {
     totals,
     lost_datagrams: outcome.reception.lost_datagrams,
