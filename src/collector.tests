@@ -1,6 +1,6 @@
-// Compares the collector with a plain model of the rules in NOTES.md, which keeps whole reports in
-// a list. There are so few possible reports that random ones often meet. The model has no key, so
-// this also shows that neither the key nor a fingerprint gets into the log.
+// Compares the collector with a plain model of the rules in README.md and NOTES.md, which keeps
+// whole reports in a list. There are so few possible reports that random ones often meet. The model
+// has no key, so this also shows that neither the key nor a fingerprint gets into the log.
 import system { FakeLog }
 import time
 import ./backlog
